@@ -1,0 +1,18 @@
+# Notes
+
+## Open questions
+SPEC.md is a brief, so these were decided here. The coaches should confirm them before they publish the rules.
+
+1. **What is the rule for absences?** A missed test is left out of that student's score, and the student is left out of that test's ranking. No least number of tests is asked for, so one strong paper can win a place. The report then shows that the place depends on that test.
+2. **What are the tiebreaks?** First the best percentile rank on any one test, and then the average mark per problem. A sum of marks isn't used, since it would count an absence as a zero.
+3. **What if a student is excused from every test?** They have no score and no place, and the report names them for the coaches. The team is chosen from the others.
+4. **How did the older module treat absences and ties?** It averages over the tests that a student sat, since "never scored as a zero" is taken to cover both formulas. It has no tiebreaks.
+
+## Rules that must always hold
+1. Students with identical marks and absences get identical standings.
+2. An excused absence is never scored as a zero.
+3. A tie for the last place that survives all the tiebreaks goes to the coaches unresolved.
+4. The team never has too many students, and nobody is chosen over a student who stands higher.
+5. I never stand below someone who sat the same tests and never outscored me.
+6. A place is only called secure if it holds under both formulas, and with any one test left out.
+7. A blank or mistyped cell is never taken for a mark or for an absence.
