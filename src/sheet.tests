@@ -1,0 +1,68 @@
+import tasks
+
+fn refusal(text: Str) -> Text {
+  _ = parse(text) catch e { return "{e.line}: {e.message}" }
+  "accepted"
+}
+
+fn paper(cells: Str) -> Paper { parse("student,A:1,A:2\nAna,{cells}\n").tests[0].papers[0] }
+
+test "columns are grouped by test, and students are sorted by name" {
+  expect parse("Student,Day 1:a,B:1,day 1:b\nzoe,1,2,3\nAl,4,excused,6\n") == Sheet {
+    students: ["Al", "zoe"],
+    tests: [
+      Test { name: "Day 1", problem_count: 2, papers: [:marked([4, 6]), :marked([1, 3])] },
+      Test { name: "B", problem_count: 1, papers: [:excused, :marked([2])] },
+    ],
+  }
+}
+
+test "a spreadsheet's export is accepted" {
+  exported = parse("\u{feff}student,A:1\r\n\"Li, Wei\", 7 \r\n,\r\n\r\n")
+  expect exported.students == ["Li, Wei"] and exported.tests[0].papers == [:marked([7])]
+}
+
+test "an absence is written in any of the test's cells" {
+  expect paper(each("excused,", ",Excused", "EXCUSED,excused")) == :excused
+  expect paper("0,0") == :marked([0, 0])
+}
+
+test "a blank or mistyped cell is neither a mark nor an absence" {
+  bad = each("", " ", "-", "-1", "+1", "3.5", "1e2", "7 7", "O", "absent", "excuse", "4294967296")
+  expect paper(each("{bad},7", "7,{bad}", "{bad},{bad}", "{bad},")) fails Invalid { line: 2, .. }
+}
+
+test "a paper can't be both marked and excused" {
+  expect refusal("student,A:1,A:2\nAna,excused,{each("0", "7", "?")}")
+    == "2: Ana is excused from A, but its other cells aren't blank"
+}
+
+test "a bad header is refused" {
+  expect refusal("") == "1: the sheet is empty"
+  expect refusal("Ana,7") == `1: the first column has to be headed "student"`
+  expect refusal("student\nAna") == "1: there are no columns of marks"
+  expect refusal("student,A:1,a: 1") == "1: there are two columns for a: 1"
+  expect refusal("student,A:1") == "1: no students follow the header"
+
+  heading = each("Total", "A:", ":1", "")
+  expect refusal("student,{heading}")
+    == "1: the heading \"{heading}\" isn't of the form TEST:PROBLEM"
+}
+
+test "a bad row is refused, with its line" {
+  expect refusal("student,A:1\n\nAna,")
+    == `3: Ana has a blank for A:1, not a whole number from 0 to 4294967295 or "excused"`
+  expect refusal("student,A:1\nAna") == "2: the header has 2 cells, but this row has 1"
+  expect refusal("student,A:1\nAna,1,2") == "2: the header has 2 cells, but this row has 3"
+  expect refusal("student,A:1\nAna,1\n ana,2") == "3: ana already has a row"
+  expect refusal("student,A:1\n\"Ana,1") == "2: a quote isn't closed"
+  expect refusal("student,A:1\n{each("", "A\u{1b}[2J")},1")
+    == "2: the student's name is blank or has a control character"
+}
+
+test "a damaged sheet is read or refused, without a panic" (position: u8, new_byte: u8?) {
+  var input = copy "student,A:1,A:2,B:1\n\"Li, Wei\",7,0,3\nBo,excused,,1\n".bytes
+  index = Int(position) % input.size
+  if new_byte is some(byte) { input[index] = byte } else { input.truncate(index) }
+  _ = tasks.isolated(limits: tasks.Limits { cpu: :total(1s) }, () => refusal(input.utf8_lossy()))
+}
