@@ -1,0 +1,1 @@
+# files: python/camp_scoring.py

@@ -1,0 +1,10 @@
+// What both formulas start from: each student's total on each test. A student is known by their
+// position in `Camp.students`.
+
+pub type Total = Int where it >= 0
+
+// A student who was excused has no total.
+pub data Test { name: Text, problem_count: Int, totals: List<Total?> } where problem_count > 0
+
+pub data Camp { students: List<Text>, tests: List<Test> }
+  where every test in tests { test.totals.size == students.size }
