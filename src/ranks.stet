@@ -1,0 +1,84 @@
+// The new formula: tied ranks, the rule for absences, and the tiebreaks.
+import ./camp { Camp, Test, Total }
+import ./fraction { Fraction }
+
+// All that decides a student's place, in the order that it's compared.
+pub data Merit { score: Fraction, best_test: Fraction, mark_per_problem: Fraction }
+
+pub type Criterion = score | best_test | mark_per_problem
+
+// Returns the share of a test's field that a total beats, where each equal total counts half, the
+// student's own included. It's counted in halves, so the denominator is twice the field.
+fn percentile(test: Test, total: Total) -> Fraction {
+  field = test.totals.count(other => other is not none)
+  lower = test.totals.count(other => other is some(points) and points < total)
+  level = test.totals.count(other => other == total)
+  Fraction { numerator: 2 * lower + level, denominator: 2 * field }
+}
+
+// Returns twice the rank, counted from the top. Tied students share the average of their ranks, so
+// two who tie for first both have rank 1.5.
+pub fn doubled_rank(test: Test, total: Total) -> Int {
+  share = percentile(test, total)
+  share.denominator - share.numerator + 1
+}
+
+// Returns none for an excused absence.
+fn merit_on(test: Test, student: Size) -> Merit? {
+  total = try test.totals[student]
+  share = percentile(test, total)
+  mark_per_problem = Fraction { numerator: total, denominator: test.problem_count }
+  Merit { score: share, best_test: share, mark_per_problem }
+}
+
+// Pools a student's tests, by adding up what they earned and what was there to earn. So each test
+// weighs as much as its field, and one that few students sat can't swing the score.
+fn pool(a: Merit, b: Merit) -> Merit {
+  Merit {
+    score: add_parts(a.score, b.score),
+    best_test: if b.best_test.exceeds(a.best_test) { b.best_test } else { a.best_test },
+    mark_per_problem: add_parts(a.mark_per_problem, b.mark_per_problem),
+  }
+}
+
+fn add_parts(a: Fraction, b: Fraction) -> Fraction {
+  Fraction { numerator: a.numerator + b.numerator, denominator: a.denominator + b.denominator }
+}
+
+// Returns none for a student who sat none of the tests.
+pub fn merit(tests: [Test], student: Size) -> Merit? {
+  var pooled: Merit? = none
+  for test in tests {
+    earned = merit_on(test, student) else continue
+    pooled = if pooled is some(before) { pool(before, earned) } else { earned }
+  }
+
+  pooled
+}
+
+// Returns the first criterion on which two students differ, or none if their tie survives them all.
+pub fn Merit.first_difference(self, other: Merit) -> Criterion? {
+  if not @score.equals(other.score) { return :score }
+  if not @best_test.equals(other.best_test) { return :best_test }
+  if not @mark_per_problem.equals(other.mark_per_problem) { return :mark_per_problem }
+  none
+}
+
+pub fn Merit.is_ahead_of(self, other: Merit) -> Bool {
+  match @first_difference(other) else return false {
+    :score => @score.exceeds(other.score)
+    :best_test => @best_test.exceeds(other.best_test)
+    :mark_per_problem => @mark_per_problem.exceeds(other.mark_per_problem)
+  }
+}
+
+pub fn merits(camp: Camp) -> List<Merit?> {
+  List.filled_by(camp.students.size, student => merit(camp.tests, student))
+}
+
+fn place(own: Merit, all: [Merit?]) -> Int {
+  1 + all.count(other => other is some(rival) and rival.is_ahead_of(own))
+}
+
+// Numbers the students from 1, best first. Those who stay tied share a place, as in 1, 2, 2, 4.
+pub fn places(all: [Merit?]) -> List<Int?> { all.map(own => own.map(known => place(known, all))) }
