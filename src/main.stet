@@ -4,10 +4,14 @@ import system
 import ./older
 import ./report
 import ./sheet
+import ./team { TeamSize }
 
 // Ranks an olympiad camp's students from a CSV sheet of problem marks. The header is like
 // student,TST1:1,TST1:2,TST2:1 and each cell is a whole number or the word excused.
-data Options { sheet: cli.FileOrDash }
+data Options {
+  sheet: cli.FileOrDash,
+  team: TeamSize = 6,  // how many students to select
+}
 
 Options is cli.Cli { sheet as "SHEET" }
 
@@ -23,7 +27,7 @@ fn main() -> u8 {
   text = input.utf8() else return report_error(1, "the sheet isn't UTF-8 text")
   marks = sheet.parse(text) catch e { return report_error(1, "line {e.line}: {e.message}") }
 
-  output = report.write(older.total_papers(marks))
+  output = report.write(older.total_papers(marks), options.team)
   io.with_stdout(add => add(output)) catch e {
     return report_error(3, "the report is incomplete: {e}")
   }

@@ -3,10 +3,11 @@ import server/scenarios { CommandResult, run_command, write_file }
 
 fn with_tool(scene: fn()) { scenarios.run(main, autostart: false, scene) }
 
-test "the totals are printed" with scenarios {
+test "a team is chosen from the sheet" with scenarios {
   with_tool(() => {
-    expect run_command("-", input: "student,A:1,A:2\nAna,7,2\nBo,excused,\n")
-      == CommandResult { stdout: "Student  A\nAna      9\nBo       excused\n" }
+    run = run_command("- --team 1", input: "student,A:1,A:2\nAna,7,2\nBo,excused,\nCy,4,4\n")
+    expect run.exit_code == 0 and run.stdout.contains("Selected: Ana\n")
+    expect run.stdout.contains("Ana      9 (1)") and run.stdout.contains("Bo       excused")
   })
 }
 
@@ -26,5 +27,6 @@ test "a bad command line or a missing file exits with 2" with scenarios {
     expect run_command("x")
       == CommandResult { exit_code: 2, stderr: "standings: \"x\": no such file or folder\n" }
     expect run_command("").exit_code == 2
+    expect run_command("- --team 0", input: "student,A:1\nAna,1\n").exit_code == 2
   })
 }
