@@ -3,6 +3,7 @@ import io
 import system
 import ./older
 import ./report
+import ./review
 import ./sheet
 import ./team { TeamSize }
 
@@ -27,7 +28,8 @@ fn main() -> u8 {
   text = input.utf8() else return report_error(1, "the sheet isn't UTF-8 text")
   marks = sheet.parse(text) catch e { return report_error(1, "line {e.line}: {e.message}") }
 
-  output = report.write(older.total_papers(marks), options.team)
+  camp = older.total_papers(marks)
+  output = report.write(camp, options.team, review.compare(camp, options.team))
   io.with_stdout(add => add(output)) catch e {
     return report_error(3, "the report is incomplete: {e}")
   }

@@ -2,9 +2,15 @@
 import ./camp { Camp, Test, Total }
 import ./sheet { Mark, Sheet }
 
+// The place comes from the exact score. `basis_points` is that score rounded for printing.
+pub data Standing { place: Int, basis_points: Int } where place >= 1 and 0 <= basis_points <= 10_000
+
 pub port Older {
   totals(papers: [List<Mark>]) readonly -> List<Total>
     guarded claim result.size == papers.size
+
+  standings(tests: [List<Total?>], student_count: Size) readonly -> List<Standing?>
+    guarded claim result.size == student_count
 }
 
 // Only the papers that were sat go to Python, so an absence can't come back as a total.
@@ -24,4 +30,9 @@ fn total_test(test: sheet.Test) -> Test {
 
 pub fn total_papers(marks: Sheet) -> Camp {
   Camp { students: marks.students, tests: marks.tests.map(test => total_test(test)) }
+}
+
+// Scales each test by its top score. A student who sat no test has no standing.
+pub fn standings(camp: Camp) -> List<Standing?> {
+  Older.standings(camp.tests.map(test => test.totals), camp.students.size)
 }

@@ -1,7 +1,9 @@
 // Writes the report that the coaches read.
 import unicode { Align }
 import ./camp { Camp, Test }
+import ./fraction { Fraction }
 import ./ranks
+import ./review { Comparison, Selection }
 import ./team { TeamSize, Verdict }
 
 const rules = """
@@ -12,6 +14,8 @@ const rules = """
     that their other tests give them. A student who sat no test has no score.
     Tiebreaks: first the best share on one test, then the average mark per problem
     sat. If a tie for the last place survives both, the coaches decide.
+    The older formula, scaling, divides each total by that test's top score, and
+    averages over the tests that the student sat. It has no tiebreaks.
     Scores are compared exactly, and are only rounded for printing.
 
     """
@@ -32,12 +36,13 @@ fn paper_cell(test: Test, student: Size) -> Text {
   "{total} ({doubled / 2}{if doubled % 2 == 1 { ".5" } else { "" }})"
 }
 
-fn standings(camp: Camp, merits: [ranks.Merit?], places: [Int?], verdicts: [Verdict]) -> Text {
+fn standings(camp: Camp, full: Comparison) -> Text {
+  Selection { places, verdicts } = full.by_ranks
   tests = camp.tests.map(test => test.name)
   var rows: List<List<Text>> = [["Place", "Student"] + tests + ["Score %", "Team"]]
   for student in team.in_order(places) {
     papers = camp.tests.map(test => paper_cell(test, student))
-    score = merits[student].map(merit => merit.score.percent()) else "-"
+    score = full.merits[student].map(merit => merit.score.percent()) else "-"
     verdict = "{verdicts[student].label}"
     rows.push([or_dash(places[student]), camp.students[student]] + papers + [score, verdict])
   }
@@ -46,15 +51,16 @@ fn standings(camp: Camp, merits: [ranks.Merit?], places: [Int?], verdicts: [Verd
   "Each test shows the total, and the rank in brackets.\n{unicode.format_table(rows, alignments)}"
 }
 
-fn team_lines(camp: Camp, places: [Int?], verdicts: [Verdict], size: TeamSize) -> Text {
-  var names = List.filled(Verdict.all.size, List<Text>())
-  for student in team.in_order(places) {
-    names[Int(verdicts[student])].push(camp.students[student])
-  }
+fn names_with(verdict: Verdict, camp: Camp, selection: Selection) -> List<Text> {
+  team.in_order(selection.places)
+    .filter(student => selection.verdicts[student] == verdict)
+    .map(student => camp.students[student])
+}
 
-  selected = names[Int(Verdict.selected)]
-  tied = names[Int(Verdict.unresolved)]
-  unranked = names[Int(Verdict.unranked)]
+fn team_lines(camp: Camp, selection: Selection, size: TeamSize) -> Text {
+  selected = names_with(:selected, camp, selection)
+  tied = names_with(:unresolved, camp, selection)
+  unranked = names_with(:unranked, camp, selection)
 
   var lines = "Selected: {list_names(selected)}\n"
   open = (size - selected.size).with_noun("place", "places")
@@ -71,13 +77,47 @@ fn team_lines(camp: Camp, places: [Int?], verdicts: [Verdict], size: TeamSize) -
   lines
 }
 
-pub fn write(camp: Camp, size: TeamSize) -> Text {
-  merits = ranks.merits(camp)
-  places = ranks.places(merits)
-  verdicts = team.select(places, size)
+// Returns the students whose team places differ, in the order of the first selection.
+fn movers(before: Selection, after: Selection) -> List<Size> {
+  team.in_order(before.places).filter(student => before.differs_for(after, student))
+}
+
+fn outcome(selection: Selection, student: Size) -> Text {
+  "{selection.verdicts[student].label} (place {or_dash(selection.places[student])})"
+}
+
+fn formula_changes(camp: Camp, full: Comparison) -> Text {
+  students = movers(full.by_ranks, full.by_scaling)
+  if students.is_empty() { return "None. Both formulas make the same selection.\n" }
+
+  var rows: List<List<Text>> = [["Student", "By tied ranks", "By scaling"]]
+  for student in students {
+    name = camp.students[student]
+    rows.push([name, outcome(full.by_ranks, student), outcome(full.by_scaling, student)])
+  }
+
+  unicode.format_table(rows, [])
+}
+
+fn older_standings(camp: Camp, full: Comparison) -> Text {
+  Selection { places, verdicts } = full.by_scaling
+  var rows: List<List<Text>> = [["Place", "Student", "Score %", "Team"]]
+  for student in team.in_order(places) {
+    share =
+      full.scaled[student].map(own => Fraction { numerator: own.basis_points, denominator: 10_000 })
+    score = share.map(known => known.percent()) else "-"
+    rows.push([or_dash(places[student]), camp.students[student], score, verdicts[student].label])
+  }
+
+  unicode.format_table(rows, [:right, :left, :right])
+}
+
+pub fn write(camp: Camp, size: TeamSize, full: Comparison) -> Text {
   [
-    section("Team of {size} by tied ranks", team_lines(camp, places, verdicts, size)),
-    section("Standings by tied ranks", standings(camp, merits, places, verdicts)),
+    section("Team of {size} by tied ranks", team_lines(camp, full.by_ranks, size)),
+    section("Places that depend on the formula", formula_changes(camp, full)),
+    section("Standings by tied ranks", standings(camp, full)),
+    section("Older standings, by scaling", older_standings(camp, full)),
     section("Rules", rules),
   ].join("\n")
 }

@@ -2,7 +2,8 @@ import ./helpers { camp_of }
 
 // Returns the lines of the section whose title begins with `title`.
 fn section_of(title: Str, rows: [Str], size: TeamSize) -> List<Text> {
-  whole = write(camp_of(rows), size)
+  camp = camp_of(rows)
+  whole = write(camp, size, review.compare(camp, size))
   found = whole.split_text("\n\n").first_where(part => part.starts_with(title))
     else panic("the report has that section")
   found.lines()[2..].map(line => copy line)
@@ -30,5 +31,28 @@ test "spare places and students with no score are pointed out" {
     "Selected: Bo",
     "Unfilled: 2 places, since too few students have a score",
     "Excused from every test, for the coaches to consider: Al",
+  ]
+}
+
+// Al's one runaway result counts for much more when it's scaled than when it's ranked.
+const runaway: [Str] = ["Al 20 8 8", "Bo 2 10 10", "Cy 1 9 9", "Di - - -"]
+
+test "places that depend on the formula are listed" {
+  expect section_of("Places that depend on the formula", runaway, 1) == [
+    "Student  By tied ranks       By scaling",
+    "Bo       selected (place 1)  out (place 2)",
+    "Al       out (place 2)       selected (place 1)",
+  ]
+  expect section_of("Places that depend on the formula", runaway, 2)
+    == ["None. Both formulas make the same selection."]
+}
+
+test "the older standings leave a tie unresolved too" {
+  expect section_of("Older", ["Al 4 2", "Bo 2 4", "Cy 1 -", "Di - -"], 1) == [
+    "Place  Student  Score %  Team",
+    "    1  Al         75.00  unresolved",
+    "    1  Bo         75.00  unresolved",
+    "    3  Cy         25.00  out",
+    "    -  Di             -  no score",
   ]
 }
