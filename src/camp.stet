@@ -8,3 +8,11 @@ pub data Test { name: Text, problem_count: Int, totals: List<Total?> } where pro
 
 pub data Camp { students: List<Text>, tests: List<Test> }
   where every test in tests { test.totals.size == students.size }
+
+pub fn Camp.without_test(self, left_out: Size) -> Camp {
+  require left_out < @tests.size
+
+  var tests = @tests
+  _ = tests.remove(left_out)
+  Camp { students: @students, tests }
+}

@@ -29,7 +29,7 @@ fn main() -> u8 {
   marks = sheet.parse(text) catch e { return report_error(1, "line {e.line}: {e.message}") }
 
   camp = older.total_papers(marks)
-  output = report.write(camp, options.team, review.compare(camp, options.team))
+  output = report.write(camp, options.team, review.of(camp, options.team))
   io.with_stdout(add => add(output)) catch e {
     return report_error(3, "the report is incomplete: {e}")
   }

@@ -3,7 +3,7 @@ import unicode { Align }
 import ./camp { Camp, Test }
 import ./fraction { Fraction }
 import ./ranks
-import ./review { Comparison, Selection }
+import ./review { Comparison, Review, Selection }
 import ./team { TeamSize, Verdict }
 
 const rules = """
@@ -112,10 +112,58 @@ fn older_standings(camp: Camp, full: Comparison) -> Text {
   unicode.format_table(rows, [:right, :left, :right])
 }
 
-pub fn write(camp: Camp, size: TeamSize, full: Comparison) -> Text {
+fn changes(camp: Camp, before: Selection, after: Selection) -> Text {
+  students = movers(before, after)
+  if students.is_empty() { return "no change" }
+  list_names(students.map(student => "{camp.students[student]} ({after.verdicts[student].label})"))
+}
+
+fn left_out(camp: Camp, findings: Review) -> Text {
+  var rows: List<List<Text>> = [["Left out", "Formula", "Changes from that formula's selection"]]
+  for test, rerun in findings.without {
+    name = camp.tests[test].name
+    rows.push([name, "tied ranks", changes(camp, findings.full.by_ranks, rerun.by_ranks)])
+    rows.push([name, "scaling", changes(camp, findings.full.by_scaling, rerun.by_scaling)])
+  }
+
+  unicode.format_table(rows, [])
+}
+
+fn list_tests(camp: Camp, tests: [Size]) -> Text {
+  if tests.is_empty() { "-" } else { list_names(tests.map(test => camp.tests[test].name)) }
+}
+
+// Lists everyone who has a place, or a tie for one, in any of the selections.
+fn dependences(camp: Camp, findings: Review) -> Text {
+  var rows: List<List<Text>> = [
+    ["Student", "Team", "Secure", "Formula", "Tests, by tied ranks", "Tests, by scaling"],
+  ]
+
+  for student in team.in_order(findings.full.by_ranks.places) {
+    verdict = findings.full.by_ranks.verdicts[student]
+    dependence = findings.dependence(student)
+    if verdict is :out | :unranked and dependence.is_empty() { continue }
+    rows.push([
+      camp.students[student],
+      verdict.label,
+      if findings.is_secure(student) { "yes" } else { "no" },
+      if dependence.on_formula { "matters" } else { "-" },
+      list_tests(camp, dependence.tests_by_ranks),
+      list_tests(camp, dependence.tests_by_scaling),
+    ])
+  }
+
+  "A test is named if leaving it out changes the student's team place.\n"
+    + unicode.format_table(rows, [])
+}
+
+pub fn write(camp: Camp, size: TeamSize, findings: Review) -> Text {
+  full = findings.full
   [
     section("Team of {size} by tied ranks", team_lines(camp, full.by_ranks, size)),
+    section("What each place depends on", dependences(camp, findings)),
     section("Places that depend on the formula", formula_changes(camp, full)),
+    section("With each test left out", left_out(camp, findings)),
     section("Standings by tied ranks", standings(camp, full)),
     section("Older standings, by scaling", older_standings(camp, full)),
     section("Rules", rules),

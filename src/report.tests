@@ -3,7 +3,7 @@ import ./helpers { camp_of }
 // Returns the lines of the section whose title begins with `title`.
 fn section_of(title: Str, rows: [Str], size: TeamSize) -> List<Text> {
   camp = camp_of(rows)
-  whole = write(camp, size, review.compare(camp, size))
+  whole = write(camp, size, review.of(camp, size))
   found = whole.split_text("\n\n").first_where(part => part.starts_with(title))
     else panic("the report has that section")
   found.lines()[2..].map(line => copy line)
@@ -55,4 +55,32 @@ test "the older standings leave a tie unresolved too" {
     "    3  Cy         25.00  out",
     "    -  Di             -  no score",
   ]
+}
+
+test "both selections are repeated with each test left out" {
+  expect section_of("With each test", runaway, 2) == [
+    "Left out  Formula     Changes from that formula's selection",
+    "T1        tied ranks  Al (out), Cy (selected)",
+    "T1        scaling     Al (out), Cy (selected)",
+    "T2        tied ranks  no change",
+    "T2        scaling     no change",
+    "T3        tied ranks  no change",
+    "T3        scaling     no change",
+  ]
+}
+
+test "a place is secure only if nothing changes it" {
+  expect section_of("What each place", runaway, 2)[1..] == [
+    "Student  Team      Secure  Formula  Tests, by tied ranks  Tests, by scaling",
+    "Bo       selected  yes     -        -                     -",
+    "Al       selected  no      -        T1                    T1",
+    "Cy       out       no      -        T1                    T1",
+  ]
+}
+
+test "a place that rests on a student's only paper depends on that test" {
+  expect section_of("With each test", ["Al 9 -", "Bo 5 5", "Cy 1 -"], 1)[1]
+    == "T1        tied ranks  Al (no score), Bo (selected)"
+  expect section_of("What each place", ["Al 9", "Bo 5"], 1)[2..]
+    == ["Al       selected  no      -        T1                    T1"]
 }
