@@ -11,6 +11,13 @@ pub fn Fraction.equals(self, other: Fraction) -> Bool {
   i128(@numerator) * other.denominator == i128(other.numerator) * @denominator
 }
 
+pub fn Fraction.minus(self, other: Fraction) -> Fraction {
+  require not other.exceeds(self)
+
+  numerator = @numerator * other.denominator - other.numerator * @denominator
+  Fraction { numerator, denominator: @denominator * other.denominator }
+}
+
 // Rounds half up, to two decimals.
 pub fn Fraction.percent(self) -> Text {
   hundredths = @numerator.mul_div(10_000, @denominator, :half_up) else panic("a share is at most 1")

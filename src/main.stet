@@ -12,7 +12,10 @@ import ./team { TeamSize }
 data Options {
   sheet: cli.FileOrDash,
   team: TeamSize = 6,  // how many students to select
+  closest: Count = 5,  // how many of the closest decisions to list
 }
+
+type Count = Size where it >= 1
 
 Options is cli.Cli { sheet as "SHEET" }
 
@@ -29,7 +32,7 @@ fn main() -> u8 {
   marks = sheet.parse(text) catch e { return report_error(1, "line {e.line}: {e.message}") }
 
   camp = older.total_papers(marks)
-  output = report.write(camp, options.team, review.of(camp, options.team))
+  output = report.write(camp, options.team, review.of(camp, options.team), options.closest)
   io.with_stdout(add => add(output)) catch e {
     return report_error(3, "the report is incomplete: {e}")
   }

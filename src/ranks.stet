@@ -5,7 +5,11 @@ import ./fraction { Fraction }
 // All that decides a student's place, in the order that it's compared.
 pub data Merit { score: Fraction, best_test: Fraction, mark_per_problem: Fraction }
 
-pub type Criterion = score | best_test | mark_per_problem
+pub table Criterion | label: Str {
+  score             | "score"
+  best_test         | "tiebreak 1, best test"
+  mark_per_problem  | "tiebreak 2, mark per problem"
+}
 
 // Returns the share of a test's field that a total beats, where each equal total counts half, the
 // student's own included. It's counted in halves, so the denominator is twice the field.

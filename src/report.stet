@@ -1,6 +1,7 @@
 // Writes the report that the coaches read.
 import unicode { Align }
 import ./camp { Camp, Test }
+import ./closest
 import ./fraction { Fraction }
 import ./ranks
 import ./review { Comparison, Review, Selection }
@@ -52,9 +53,7 @@ fn standings(camp: Camp, full: Comparison) -> Text {
 }
 
 fn names_with(verdict: Verdict, camp: Camp, selection: Selection) -> List<Text> {
-  team.in_order(selection.places)
-    .filter(student => selection.verdicts[student] == verdict)
-    .map(student => camp.students[student])
+  selection.students_who_are(verdict).map(student => camp.students[student])
 }
 
 fn team_lines(camp: Camp, selection: Selection, size: TeamSize) -> Text {
@@ -157,13 +156,49 @@ fn dependences(camp: Camp, findings: Review) -> Text {
     + unicode.format_table(rows, [])
 }
 
-pub fn write(camp: Camp, size: TeamSize, findings: Review) -> Text {
+// A real gap never prints as zero, which would look like a tie.
+fn gap_cell(gap: Fraction) -> Text {
+  percent = gap.percent()
+  if gap.numerator > 0 and percent == "0.00" { "<0.01" } else { percent }
+}
+
+fn closest_decisions(camp: Camp, findings: Review, count: Size) -> Text {
+  var lines = ""
+  tied = names_with(:unresolved, camp, findings.full.by_ranks)
+  if not tied.is_empty() {
+    lines.add("Still tied after both tiebreaks: {list_names(tied)}\n")
+  }
+
+  decisions = closest.decisions(findings.full)
+  if decisions.is_empty() { return lines + "No student was chosen over another.\n" }
+
+  var rows: List<List<Text>> = [["Ahead", "Behind", "Gap %", "Decided by", "Reversed without"]]
+  for decision in decisions.first_items(count) {
+    var reversing = List<Size>()
+    for test, rerun in findings.without {
+      if decision.is_reversed_in(rerun) { reversing.push(test) }
+    }
+
+    rows.push([
+      camp.students[decision.ahead],
+      camp.students[decision.behind],
+      gap_cell(decision.gap),
+      decision.decided_by.label,
+      list_tests(camp, reversing),
+    ])
+  }
+
+  lines + unicode.format_table(rows, [:left, :left, :right])
+}
+
+pub fn write(camp: Camp, size: TeamSize, findings: Review, decision_count: Size) -> Text {
   full = findings.full
   [
     section("Team of {size} by tied ranks", team_lines(camp, full.by_ranks, size)),
     section("What each place depends on", dependences(camp, findings)),
     section("Places that depend on the formula", formula_changes(camp, full)),
     section("With each test left out", left_out(camp, findings)),
+    section("Closest decisions by tied ranks", closest_decisions(camp, findings, decision_count)),
     section("Standings by tied ranks", standings(camp, full)),
     section("Older standings, by scaling", older_standings(camp, full)),
     section("Rules", rules),

@@ -3,7 +3,7 @@ import ./helpers { camp_of }
 // Returns the lines of the section whose title begins with `title`.
 fn section_of(title: Str, rows: [Str], size: TeamSize) -> List<Text> {
   camp = camp_of(rows)
-  whole = write(camp, size, review.of(camp, size))
+  whole = write(camp, size, review.of(camp, size), 2)
   found = whole.split_text("\n\n").first_where(part => part.starts_with(title))
     else panic("the report has that section")
   found.lines()[2..].map(line => copy line)
@@ -83,4 +83,20 @@ test "a place that rests on a student's only paper depends on that test" {
     == "T1        tied ranks  Al (no score), Bo (selected)"
   expect section_of("What each place", ["Al 9", "Bo 5"], 1)[2..]
     == ["Al       selected  no      -        T1                    T1"]
+}
+
+test "the closest decisions are listed, up to the number that was asked for" {
+  expect section_of("Closest", ["Al 30 0", "Bo 29 28", "Cy 0 29", "Di 0 0"], 1) == [
+    "Ahead  Behind  Gap %  Decided by  Reversed without",
+    "Bo     Al       6.25  score       T2",
+    "Bo     Cy       6.25  score       T1",
+  ]
+  expect section_of("Closest", ["Al 30 0", "Bo 0 29"], 1)[1]
+    == "Al     Bo       0.00  tiebreak 2, mark per problem  T1"
+  expect section_of("Closest", ["Al 5", "Bo 5"], 1)
+    == ["Still tied after both tiebreaks: Al, Bo", "No student was chosen over another."]
+}
+
+test "a tiny gap doesn't look like a tie" {
+  expect gap_cell(Fraction { numerator: 1, denominator: 30_000 }) == "<0.01"
 }

@@ -39,6 +39,11 @@ pub fn of(camp: Camp, size: TeamSize) -> Review {
   Review { full: compare(camp, size), without }
 }
 
+// Lists them best first.
+pub fn Selection.students_who_are(self, verdict: Verdict) -> List<Size> {
+  team.in_order(@places).filter(student => @verdicts[student] == verdict)
+}
+
 // Says whether a student's team place differs between two selections. One who is out in the first
 // and has no score in the second is off the team both times.
 pub fn Selection.differs_for(self, other: Selection, student: Size) -> Bool {
