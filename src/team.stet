@@ -9,6 +9,24 @@ pub table Verdict | label: Str {
   unranked        | "no score"
 }
 
+spec fn count_ahead(places: [Int?], place: Int) -> Int {
+  places.count(other => other is some(rival) and rival < place)
+}
+
+spec fn count_through(places: [Int?], place: Int) -> Int {
+  places.count(other => other is some(rival) and rival <= place)
+}
+
+// Says that the students who share a place need more room than those ahead of them leave, though
+// there is some.
+spec fn is_tie_for_last(places: [Int?], place: Int, size: Int) -> Bool {
+  count_ahead(places, place) < size < count_through(places, place)
+}
+
+spec fn fits(own: Int?, places: [Int?], size: Int) -> Bool {
+  own is some(place) and count_through(places, place) <= size
+}
+
 fn verdict(own: Int?, places: [Int?], size: TeamSize) -> Verdict {
   place = own else return :unranked
   ahead = places.count(other => other is some(rival) and rival < place)
@@ -18,7 +36,60 @@ fn verdict(own: Int?, places: [Int?], size: TeamSize) -> Verdict {
 
 // A lower place is better, and a student with no score has none.
 pub fn select(places: [Int?], size: TeamSize) -> List<Verdict> {
+  claim result.size == places.size
+  claim every student, own in places {
+    (result[student] == :selected) == fits(own, places, size)
+      and (result[student] == :unresolved)
+        == (own is some(place) and is_tie_for_last(places, place, size))
+      and (result[student] == :unranked) == (own is none)
+  }
+
+  // Nothing but a place tells students apart.
+  claim every a in 0..places.size {
+    every b in 0..places.size {
+      if places[a] == places[b] { result[a] == result[b] }
+    }
+  }
+
+  // Nobody is selected, or offered to the coaches, unless all who stand higher are selected.
+  claim every a in 0..places.size {
+    every b in 0..places.size {
+      if places[a] is some(higher) and places[b] is some(lower) and higher < lower {
+        result[a] == :selected or result[b] == :out
+      }
+    }
+  }
+
+  // The team is never too large.
+  claim result.count(own => own == :selected) <= size
+
+  proof never_too_many(places, size)
   places.map(own => verdict(own, places, size))
+}
+
+// Returns the worst place among `among` that fits in the team.
+spec fn last_to_fit(among: [Int?], places: [Int?], size: Int) -> Int? {
+  claim result is none or fits(result, places, size)
+  claim every own in among {
+    if fits(own, places, size) {
+      own is some(place) and result is some(last) and place <= last
+    }
+  }
+
+  if among.size == 0 { return none }
+  own = among[among.size - 1]
+  others = last_to_fit(among[..among.size - 1], places, size)
+  if not fits(own, places, size) { return others }
+  if own is some(place) and others is some(last) and place < last { others } else { own }
+}
+
+proof fn never_too_many(places: [Int?], size: Int) {
+  require size >= 0
+  claim places.count(own => fits(own, places, size)) <= size
+
+  if last_to_fit(places, places, size) is some(last) {
+    prove places.count(own => fits(own, places, size)) <= count_through(places, last)
+  }
 }
 
 // Lists the students best first, and then those with no score. Ties keep their order.
