@@ -11,6 +11,7 @@ pub data Camp { students: List<Text>, tests: List<Test> }
 
 pub fn Camp.without_test(self, left_out: Size) -> Camp {
   require left_out < @tests.size
+  claim result.students == @students and result.tests == @tests.without(left_out)
 
   var tests = @tests
   _ = tests.remove(left_out)

@@ -1,6 +1,7 @@
 // The new formula: tied ranks, the rule for absences, and the tiebreaks.
 import ./camp { Camp, Test, Total }
 import ./fraction { Fraction }
+import ./rules
 
 // All that decides a student's place, in the order that it's compared.
 pub data Merit { score: Fraction, best_test: Fraction, mark_per_problem: Fraction }
@@ -29,6 +30,8 @@ pub fn doubled_rank(test: Test, total: Total) -> Int {
 
 // Returns none for an excused absence.
 fn merit_on(test: Test, student: Size) -> Merit? {
+  claim rules.describes(rules.on_test(test, student), result)
+
   total = try test.totals[student]
   share = percentile(test, total)
   mark_per_problem = Fraction { numerator: total, denominator: test.problem_count }
@@ -51,8 +54,15 @@ fn add_parts(a: Fraction, b: Fraction) -> Fraction {
 
 // Returns none for a student who sat none of the tests.
 pub fn merit(tests: [Test], student: Size) -> Merit? {
+  claim rules.describes(rules.tally(tests, student), result)
+
+  // Even a student who came last on every test has a score above zero.
+  claim if result is some(own) { own.score.numerator > 0 }
+
   var pooled: Merit? = none
-  for test in tests {
+  for at, test in tests {
+    invariant rules.describes(rules.tally(tests[..at], student), pooled)
+
     earned = merit_on(test, student) else continue
     pooled = if pooled is some(before) { pool(before, earned) } else { earned }
   }
@@ -69,6 +79,8 @@ pub fn Merit.first_difference(self, other: Merit) -> Criterion? {
 }
 
 pub fn Merit.is_ahead_of(self, other: Merit) -> Bool {
+  claim result == rules.beats(self, other)
+
   match @first_difference(other) else return false {
     :score => @score.exceeds(other.score)
     :best_test => @best_test.exceeds(other.best_test)
@@ -77,6 +89,9 @@ pub fn Merit.is_ahead_of(self, other: Merit) -> Bool {
 }
 
 pub fn merits(camp: Camp) -> List<Merit?> {
+  claim result.size == camp.students.size
+  claim every student, own in result { rules.describes(rules.tally(camp.tests, student), own) }
+
   List.filled_by(camp.students.size, student => merit(camp.tests, student))
 }
 
@@ -85,4 +100,17 @@ fn place(own: Merit, all: [Merit?]) -> Int {
 }
 
 // Numbers the students from 1, best first. Those who stay tied share a place, as in 1, 2, 2, 4.
-pub fn places(all: [Merit?]) -> List<Int?> { all.map(own => own.map(known => place(known, all))) }
+pub fn places(all: [Merit?]) -> List<Int?> {
+  claim result.size == all.size
+  claim every student, own in all { (result[student] is none) == (own is none) }
+  claim every a in 0..all.size {
+    every b in 0..all.size {
+      if all[a] is some(x) and all[b] is some(y) and result[a] is some(p) and result[b] is some(q) {
+        (p < q) == rules.beats(x, y)
+          and (p == q) == (not rules.beats(x, y) and not rules.beats(y, x))
+      }
+    }
+  }
+
+  all.map(own => own.map(known => place(known, all)))
+}

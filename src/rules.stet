@@ -1,0 +1,134 @@
+// The published rules for tied ranks, stated for proofs, and what follows from them. None of this
+// is built. ranks.stet works the same answers out in its own way, and is proved to agree.
+import ./camp { Camp, Test }
+import ./fraction { Fraction }
+import ./ranks { Merit }
+
+// One student's record. Points are counted in halves.
+pub spec data Tally {
+  earned: Int,
+  available: Int,
+  best_earned: Int,
+  best_available: Int,
+  marks: Int,
+  problems: Int,
+}
+
+pub spec fn total_of(test: Test, student: Int) -> Int? {
+  if 0 <= student < test.totals.size { test.totals[student] } else { none }
+}
+
+// Rank r among n students earns n - r + 0.5 points out of n. Tied students share the average of the
+// ranks from `first` to `last`.
+pub spec fn on_test(test: Test, student: Int) -> Tally? {
+  claim if result is some(own) { own.earned > 0 and own.available > 0 }
+
+  total = try total_of(test, student)
+  field = test.totals.count(other => other is not none)
+  first = 1 + test.totals.count(other => other is some(points) and points > total)
+  last = test.totals.count(other => other is some(points) and points >= total)
+  earned = 2 * field - (first + last) + 1
+  available = 2 * field
+  Tally {
+    earned,
+    available,
+    best_earned: earned,
+    best_available: available,
+    marks: total,
+    problems: test.problem_count,
+  }
+}
+
+pub spec fn tally(tests: [Test], student: Int) -> Tally? {
+  claim (result is none) == every test in tests { total_of(test, student) is none }
+  claim if result is some(own) { own.earned > 0 and own.available > 0 }
+
+  if tests.size == 0 { return none }
+  earlier = tally(tests[..tests.size - 1], student)
+  latest = on_test(tests[tests.size - 1], student) else return earlier
+  before = earlier else return latest
+  is_new_best = latest.earned * before.best_available > before.best_earned * latest.available
+  Tally {
+    earned: before.earned + latest.earned,
+    available: before.available + latest.available,
+    best_earned: if is_new_best { latest.earned } else { before.best_earned },
+    best_available: if is_new_best { latest.available } else { before.best_available },
+    marks: before.marks + latest.marks,
+    problems: before.problems + latest.problems,
+  }
+}
+
+spec fn is_over(share: Fraction, numerator: Int, denominator: Int) -> Bool {
+  share.numerator == numerator and share.denominator == denominator
+}
+
+pub spec fn describes(expected: Tally?, found: Merit?) -> Bool {
+  record = expected else return found is none
+  found is some(merit)
+    and is_over(merit.score, record.earned, record.available)
+    and is_over(merit.best_test, record.best_earned, record.best_available)
+    and is_over(merit.mark_per_problem, record.marks, record.problems)
+}
+
+spec fn is_more(a: Fraction, b: Fraction) -> Bool {
+  a.numerator * b.denominator > b.numerator * a.denominator
+}
+
+// The score decides, then the best test, and then the mark per problem.
+pub spec fn beats(a: Merit, b: Merit) -> Bool {
+  if is_more(a.score, b.score) { return true }
+  if is_more(b.score, a.score) { return false }
+  if is_more(a.best_test, b.best_test) { return true }
+  if is_more(b.best_test, a.best_test) { return false }
+  is_more(a.mark_per_problem, b.mark_per_problem)
+}
+
+// An excused absence leaves a student's score and tiebreaks just as if the test had never been
+// held.
+pub proof fn absence_is_left_out(camp: Camp, missed: Size, student: Size) {
+  require missed < camp.tests.size and student < camp.students.size
+  require camp.tests[missed].totals[student] is none
+  claim if ranks.merits(camp) returns held
+      and ranks.merits(camp.without_test(missed)) returns never_held {
+    held[student] == never_held[student]
+  }
+
+  tally_skips(camp.tests, missed, student)
+}
+
+proof fn tally_skips(tests: [Test], missed: Int, student: Int) {
+  require 0 <= missed < tests.size and total_of(tests[missed], student) is none
+  claim tally(tests, student) == tally(tests.without(missed), student)
+
+  if missed < tests.size - 1 { tally_skips(tests[..tests.size - 1], missed, student) }
+}
+
+pub spec fn have_same_totals(tests: [Test], a: Int, b: Int) -> Bool {
+  every test in tests { total_of(test, a) == total_of(test, b) }
+}
+
+pub proof fn same_totals_same_tally(tests: [Test], a: Int, b: Int) {
+  claim if have_same_totals(tests, a, b) { tally(tests, a) == tally(tests, b) }
+}
+
+// Says that both students sat the same tests, and that b never outscored a.
+pub spec fn is_never_outscored(tests: [Test], a: Int, b: Int) -> Bool {
+  every test in tests {
+    if total_of(test, a) is some(own) {
+      total_of(test, b) is some(other) and other <= own
+    } else {
+      total_of(test, b) is none
+    }
+  }
+}
+
+pub proof fn better_totals_earn_more(tests: [Test], a: Int, b: Int) {
+  require is_never_outscored(tests, a, b)
+  claim tally(tests, a) == tally(tests, b)
+    or (tally(tests, a) is some(x)
+      and tally(tests, b) is some(y)
+      and x.available == y.available
+      and x.earned > y.earned)
+
+  if tests.size > 0 { better_totals_earn_more(tests[..tests.size - 1], a, b) }
+}
