@@ -3,6 +3,7 @@
 import ./camp { Camp }
 import ./older
 import ./ranks { Merit }
+import ./rules
 import ./team { TeamSize, Verdict }
 
 // Each list has an item for each student.
@@ -27,6 +28,42 @@ fn selection(take places: List<Int?>, size: TeamSize) -> Selection {
 }
 
 fn compare(camp: Camp, size: TeamSize) -> Comparison {
+  // Students with identical totals and absences get identical standings.
+  claim every a in 0..camp.students.size {
+    every b in 0..camp.students.size {
+      if rules.have_same_totals(camp.tests, a, b) {
+        result.merits[a] == result.merits[b]
+          and result.by_ranks.places[a] == result.by_ranks.places[b]
+          and result.by_ranks.verdicts[a] == result.by_ranks.verdicts[b]
+      }
+    }
+  }
+
+  // Nobody stands below a student who sat the same tests and never outscored them.
+  claim every a in 0..camp.students.size {
+    every b in 0..camp.students.size {
+      if rules.is_never_outscored(camp.tests, a, b) and result.by_ranks.places[a] is some(own) {
+        result.by_ranks.places[b] is some(other) and own <= other
+      }
+    }
+  }
+
+  // A tie that survives the tiebreaks is never settled in favor of either student.
+  claim every a in 0..camp.students.size {
+    every b in 0..camp.students.size {
+      if result.merits[a] is some(x)
+          and result.merits[b] is some(y)
+          and not rules.beats(x, y)
+          and not rules.beats(y, x) {
+        result.by_ranks.verdicts[a] == result.by_ranks.verdicts[b]
+      }
+    }
+  }
+
+  // Whatever places Python returns, neither team is too large.
+  claim result.by_ranks.verdicts.count(own => own == :selected) <= size
+  claim result.by_scaling.verdicts.count(own => own == :selected) <= size
+
   merits = ranks.merits(camp)
   scaled = older.standings(camp)
   by_ranks = selection(ranks.places(merits), size)
@@ -68,6 +105,15 @@ pub fn Dependence.is_empty(self) -> Bool {
   not @on_formula and @tests_by_ranks.is_empty() and @tests_by_scaling.is_empty()
 }
 
+spec fn is_selected_by_both(comparison: Comparison, student: Int) -> Bool {
+  comparison.by_ranks.verdicts.get(student) == :selected
+    and comparison.by_scaling.verdicts.get(student) == :selected
+}
+
 pub fn Review.is_secure(self, student: Size) -> Bool {
+  claim result
+    == (is_selected_by_both(@full, student)
+      and every rerun in @without { is_selected_by_both(rerun, student) })
+
   @full.by_ranks.verdicts[student] == :selected and @dependence(student).is_empty()
 }

@@ -108,6 +108,7 @@ pub spec fn have_same_totals(tests: [Test], a: Int, b: Int) -> Bool {
 }
 
 pub proof fn same_totals_same_tally(tests: [Test], a: Int, b: Int) {
+  about have_same_totals(tests, a, b)
   claim if have_same_totals(tests, a, b) { tally(tests, a) == tally(tests, b) }
 }
 
@@ -123,12 +124,14 @@ pub spec fn is_never_outscored(tests: [Test], a: Int, b: Int) -> Bool {
 }
 
 pub proof fn better_totals_earn_more(tests: [Test], a: Int, b: Int) {
-  require is_never_outscored(tests, a, b)
-  claim tally(tests, a) == tally(tests, b)
-    or (tally(tests, a) is some(x)
-      and tally(tests, b) is some(y)
-      and x.available == y.available
-      and x.earned > y.earned)
+  about is_never_outscored(tests, a, b)
+  claim if is_never_outscored(tests, a, b) {
+    tally(tests, a) == tally(tests, b)
+      or (tally(tests, a) is some(x)
+        and tally(tests, b) is some(y)
+        and x.available == y.available
+        and x.earned > y.earned)
+  }
 
   if tests.size > 0 { better_totals_earn_more(tests[..tests.size - 1], a, b) }
 }
