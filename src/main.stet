@@ -15,7 +15,7 @@ data Options {
   closest: Count = 5,  // how many of the closest decisions to list
 }
 
-type Count = Size where it >= 1
+type Count = Int where it >= 1
 
 Options is cli.Cli { sheet as "SHEET" }
 

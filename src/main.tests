@@ -1,6 +1,9 @@
 // These tests run the real main, and the real Python module, on a simulated machine.
 import server/scenarios { CommandResult, run_command, write_file }
 
+const example_sheet: [u8] = embed "../examples/camp.csv"
+const example_report: [u8] = embed "../examples/report.txt"
+
 fn with_tool(scene: fn()) { scenarios.run(main, autostart: false, scene) }
 
 test "a team is chosen from the sheet" with scenarios {
@@ -8,6 +11,25 @@ test "a team is chosen from the sheet" with scenarios {
     run = run_command("- --team 1", input: "student,A:1,A:2\nAna,7,2\nBo,excused,\nCy,4,4\n")
     expect run.exit_code == 0 and run.stdout.contains("Selected: Ana\n")
     expect run.stdout.contains("Ana      9 (1)") and run.stdout.contains("Bo       excused")
+  })
+}
+
+test "the example gives its whole report, in either order of rows" with scenarios {
+  lines = example_sheet.utf8_lossy().lines().map(line => copy line)
+  rows = each(copy lines[1..], lines[1..].reversed())
+  with_tool(() => {
+    expect run_command("- --team 4", input: "{lines[0]}\n{rows.join("\n")}")
+      == CommandResult { stdout: example_report.utf8_lossy() }
+  })
+}
+
+test "the largest marks and options are accepted" with scenarios {
+  most = Int.max_value()
+  input = "student,A:1,A:2\nAna,4294967295,4294967295\nBo,4294967295,4294967294\n"
+  with_tool(() => {
+    expect run_command("- --team {most}", input: input).stdout.contains("Selected: Ana, Bo\n")
+    expect run_command("- --team 1 --closest {most}", input: input).stdout
+      .contains("Selected: Ana\n")
   })
 }
 

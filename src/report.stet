@@ -162,7 +162,7 @@ fn gap_cell(gap: Fraction) -> Text {
   if gap.numerator > 0 and percent == "0.00" { "<0.01" } else { percent }
 }
 
-fn closest_decisions(camp: Camp, findings: Review, count: Size) -> Text {
+fn closest_decisions(camp: Camp, findings: Review, count: Int) -> Text {
   var lines = ""
   tied = names_with(:unresolved, camp, findings.full.by_ranks)
   if not tied.is_empty() {
@@ -191,7 +191,7 @@ fn closest_decisions(camp: Camp, findings: Review, count: Size) -> Text {
   lines + unicode.format_table(rows, [:left, :left, :right])
 }
 
-pub fn write(camp: Camp, size: TeamSize, findings: Review, decision_count: Size) -> Text {
+pub fn write(camp: Camp, size: TeamSize, findings: Review, decision_count: Int) -> Text {
   full = findings.full
   [
     section("Team of {size} by tied ranks", team_lines(camp, full.by_ranks, size)),
