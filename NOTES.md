@@ -3,7 +3,7 @@
 ## Open questions
 SPEC.md is a brief, so these were decided here. The coaches should confirm them before they publish the rules.
 
-1. **What is the rule for absences?** A missed test is left out of that student's score, and the student is left out of that test's ranking. No least number of tests is asked for, so one strong paper can win a place. The report then shows that the place depends on that test.
+1. **What is the rule for absences?** A missed test is left out of that student's score, and the student is left out of that test's ranking. No least number of tests is asked for, so one strong paper can win a place. The report then shows that the place depends on that test. The rule makes no allowance for who else was absent, so a test that the strongest students missed is easier to rank well on.
 2. **What are the tiebreaks?** First the best percentile rank on any one test, and then the average mark per problem. A sum of marks isn't used, since it would count an absence as a zero.
 3. **What if a student is excused from every test?** They have no score and no place, and the report names them for the coaches. The team is chosen from the others.
 4. **How did the older module treat absences and ties?** It averages over the tests that a student sat, since "never scored as a zero" is taken to cover both formulas. It has no tiebreaks.
@@ -16,3 +16,13 @@ SPEC.md is a brief, so these were decided here. The coaches should confirm them 
 5. I never stand below someone who sat the same tests and never outscored me.
 6. A place is only called secure if it holds under both formulas, and with any one test left out.
 7. A blank or mistyped cell is never taken for a mark or for an absence.
+
+## Other rules
+- Names of students, tests and problems are compared without regard to case or surrounding spaces. A repeated student or column is refused, and so is a name with a control character.
+- A test's columns needn't be side by side. Rows with only empty cells are skipped.
+- A mark is at most 4,294,967,295. Half marks are refused, so a camp that gives them doubles every mark.
+- The order of the rows changes nothing. Tied students are listed by name, which decides nothing.
+- If too few students have a score, the spare places are reported as unfilled.
+- By the older formula, if nobody scores on a test, all who sat it get 0 for it.
+- Leaving out a student's only test leaves them with no score. That changes their team place unless they were out already. So with just one test, no place is secure.
+- The closest decisions pair each selected student with the best who wasn't selected, and each student who is out with the last who isn't. They're ordered by the gap in score, and then a later tiebreak counts as closer.
