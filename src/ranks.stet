@@ -101,16 +101,7 @@ fn place(own: Merit, all: [Merit?]) -> Int {
 
 // Numbers the students from 1, best first. Those who stay tied share a place, as in 1, 2, 2, 4.
 pub fn places(all: [Merit?]) -> List<Int?> {
-  claim result.size == all.size
-  claim every student, own in all { (result[student] is none) == (own is none) }
-  claim every a in 0..all.size {
-    every b in 0..all.size {
-      if all[a] is some(x) and all[b] is some(y) and result[a] is some(p) and result[b] is some(q) {
-        (p < q) == rules.beats(x, y)
-          and (p == q) == (not rules.beats(x, y) and not rules.beats(y, x))
-      }
-    }
-  }
+  claim rules.is_in_order(all, result)
 
   all.map(own => own.map(known => place(known, all)))
 }

@@ -28,6 +28,16 @@ fn selection(take places: List<Int?>, size: TeamSize) -> Selection {
 }
 
 fn compare(camp: Camp, size: TeamSize) -> Comparison {
+  // The totals decide the merits, those decide the places, and those decide the verdicts.
+  claim result.merits.size == camp.students.size
+  claim every student, own in result.merits {
+    rules.describes(rules.tally(camp.tests, student), own)
+  }
+
+  claim rules.is_in_order(result.merits, result.by_ranks.places)
+  claim team.is_cut(result.by_ranks.places, size, result.by_ranks.verdicts)
+  claim team.is_cut(result.by_scaling.places, size, result.by_scaling.verdicts)
+
   // Students with identical totals and absences get identical standings.
   claim every a in 0..camp.students.size {
     every b in 0..camp.students.size {

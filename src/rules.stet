@@ -83,6 +83,22 @@ pub spec fn beats(a: Merit, b: Merit) -> Bool {
   is_more(a.mark_per_problem, b.mark_per_problem)
 }
 
+// A lower place means a better merit, and students share a place only if nothing separates them.
+pub spec fn is_in_order(merits: [Merit?], places: [Int?]) -> Bool {
+  places.size == merits.size
+    and (every student, own in merits { (places[student] is none) == (own is none) })
+    and every a in 0..merits.size {
+      every b in 0..merits.size {
+        if merits[a] is some(x)
+            and merits[b] is some(y)
+            and places[a] is some(p)
+            and places[b] is some(q) {
+          (p < q) == beats(x, y) and (p == q) == (not beats(x, y) and not beats(y, x))
+        }
+      }
+    }
+}
+
 // An excused absence leaves a student's score and tiebreaks just as if the test had never been
 // held.
 pub proof fn absence_is_left_out(camp: Camp, missed: Size, student: Size) {

@@ -27,6 +27,15 @@ spec fn fits(own: Int?, places: [Int?], size: Int) -> Bool {
   own is some(place) and count_through(places, place) <= size
 }
 
+pub spec fn is_cut(places: [Int?], size: Int, verdicts: [Verdict]) -> Bool {
+  verdicts.size == places.size and every student, own in places {
+    (verdicts[student] == :selected) == fits(own, places, size)
+      and (verdicts[student] == :unresolved)
+        == (own is some(place) and is_tie_for_last(places, place, size))
+      and (verdicts[student] == :unranked) == (own is none)
+  }
+}
+
 fn verdict(own: Int?, places: [Int?], size: TeamSize) -> Verdict {
   place = own else return :unranked
   ahead = places.count(other => other is some(rival) and rival < place)
@@ -36,13 +45,7 @@ fn verdict(own: Int?, places: [Int?], size: TeamSize) -> Verdict {
 
 // A lower place is better, and a student with no score has none.
 pub fn select(places: [Int?], size: TeamSize) -> List<Verdict> {
-  claim result.size == places.size
-  claim every student, own in places {
-    (result[student] == :selected) == fits(own, places, size)
-      and (result[student] == :unresolved)
-        == (own is some(place) and is_tie_for_last(places, place, size))
-      and (result[student] == :unranked) == (own is none)
-  }
+  claim is_cut(places, size, result)
 
   // Nothing but a place tells students apart.
   claim every a in 0..places.size {
