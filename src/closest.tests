@@ -1,4 +1,8 @@
+import ./drawn { Drawn }
 import ./helpers { camp_of }
+import ./model
+import ./older
+import ./sheet
 
 fn pairs(rows: [Str], size: Int) -> List<Text> {
   camp = camp_of(rows)
@@ -27,4 +31,32 @@ test "there's nothing to list if everyone gets the same verdict" {
   expect pairs(["a 9", "b 5"], 2).is_empty()
   expect pairs(["a 5", "b 5"], 1).is_empty()
   expect pairs(["a -"], 1).is_empty()
+}
+
+// Returns the decisions, so that a test can see which kinds it has met.
+fn expect_model(camp: Drawn) -> List<model.Decision> {
+  findings = review.of(older.total_papers(sheet.parse(camp.sheet())), camp.seats)
+  found = decisions(findings.full)
+  expected = model.decisions(camp, model.selections(:by_ranks, camp).full)
+  expect found.map(own => (Int(own.ahead), Int(own.behind)))
+    == expected.map(own => (own.ahead, own.behind))
+
+  for at, own in found {
+    expect F64(own.gap.numerator) / F64(own.gap.denominator) == expected[at].gap.value()
+    expect Int(own.decided_by) == expected[at].tiebreak
+    for test, rerun in findings.without {
+      expect own.is_reversed_in(rerun) == expected[at].reversed_without.has(test)
+    }
+  }
+
+  expected
+}
+
+test "the closest decisions match the model" (camp: Drawn) { _ = expect_model(camp) }
+
+test "the closest decisions match the model on two thousand camps" {
+  set_time_limit(120s)
+  met = drawn.camps(2000).flat_map(camp => expect_model(camp))
+  for tiebreak in 0..=2 { expect met.count(own => own.tiebreak == tiebreak) >= 10 }
+  expect met.count(own => own.reversed_without.size > 1) >= 10
 }

@@ -12,8 +12,7 @@ pub type Paper = [Small; 3]
 pub type Row = [Paper?; 5]
 type Rows = List<Row> where 1 <= it.size <= 9
 
-// With `is_interleaved`, the sheet has every test's first problem, then every second one, and so
-// on.
+// An interleaved sheet has every test's first problem, then every second one, and so on.
 pub data Drawn { problem_counts: ProblemCounts, rows: Rows, seats: Seats, is_interleaved: Bool }
 
 pub fn student_name(student: Int) -> Text { "s{student}" }
@@ -82,4 +81,10 @@ pub fn crowded(edit rng: random.Rng) -> Drawn {
   })
 
   Drawn { problem_counts: [1, 2, 3], rows, seats: 1 + rng.below(5), is_interleaved: false }
+}
+
+// Draws the same camps on every run, half of each kind.
+pub fn camps(count: Size) -> List<Drawn> {
+  var rng = random.new(3)
+  List.filled_by(count, at => if at % 2 == 0 { crowded(edit rng) } else { any_shape(edit rng) })
 }

@@ -7,25 +7,32 @@ pub type Formula = by_ranks | by_scaling
 
 // A student's criteria, in order. Equal fractions this small divide to the same float, and unequal
 // ones don't.
-type Keys = (F64, F64, F64)
+pub type Keys = (F64, F64, F64)
 
-fn total(camp: Drawn, test: Int, student: Int) -> Int? {
+// Both numbers are small multiples of a half, so a float holds them and their products exactly.
+pub data Share { part: F64, whole: F64 }
+
+pub data Record { score: Share, keys: Keys }
+
+pub fn Share.value(self) -> F64 { @part / @whole }
+
+pub fn total(camp: Drawn, test: Int, student: Int) -> Int? {
   marks = try camp.rows[student][test]
   marks[..camp.problem_counts[test]].sum(mark => Int(mark))
 }
 
 // Lists the totals of those who sat a test, best first.
-fn field(camp: Drawn, test: Int) -> List<Int> {
+pub fn field(camp: Drawn, test: Int) -> List<Int> {
   camp.students().filter_map(student => total(camp, test, student)).sorted().reversed()
 }
 
-fn rank(falling: [Int], own: Int) -> F64 {
+pub fn rank(falling: [Int], own: Int) -> F64 {
   first = falling.find(own) else panic("the student sat it")
   last = falling.find_last_where(other => other == own) else panic("the student sat it")
   F64(first + 1 + last + 1) / 2.0
 }
 
-fn keys_by_ranks(camp: Drawn, tests: [Int], student: Int) -> Keys? {
+fn record_by_ranks(camp: Drawn, tests: [Int], student: Int) -> Record? {
   var earned = 0.0, available = 0.0, best = 0.0, marks = 0, problems = 0
   for test in tests {
     own = total(camp, test, student) else continue
@@ -38,13 +45,15 @@ fn keys_by_ranks(camp: Drawn, tests: [Int], student: Int) -> Keys? {
     problems += camp.problem_counts[test]
   }
 
-  if problems == 0 { none } else { (earned / available, best, F64(marks) / F64(problems)) }
+  if problems == 0 { return none }
+  keys = (earned / available, best, F64(marks) / F64(problems))
+  Record { score: Share { part: earned, whole: available }, keys }
 }
 
 // Every top score, from 1 to 9, divides this.
 const whole = 2520
 
-fn keys_by_scaling(camp: Drawn, tests: [Int], student: Int) -> Keys? {
+fn record_by_scaling(camp: Drawn, tests: [Int], student: Int) -> Record? {
   var parts = 0, sat = 0
   for test in tests {
     own = total(camp, test, student) else continue
@@ -53,15 +62,20 @@ fn keys_by_scaling(camp: Drawn, tests: [Int], student: Int) -> Keys? {
     sat += 1
   }
 
-  if sat == 0 { none } else { (F64(parts) / F64(whole * sat), 0.0, 0.0) }
+  if sat == 0 { return none }
+  score = Share { part: F64(parts), whole: F64(whole * sat) }
+  Record { score, keys: (score.value(), 0.0, 0.0) }
+}
+
+pub fn records(formula: Formula, camp: Drawn, tests: [Int]) -> List<Record?> {
+  camp.students().map(student => match formula {
+    :by_ranks => record_by_ranks(camp, tests, student)
+    :by_scaling => record_by_scaling(camp, tests, student)
+  })
 }
 
 fn select(formula: Formula, camp: Drawn, tests: [Int]) -> Selection {
-  keys = camp.students().map(student => match formula {
-    :by_ranks => keys_by_ranks(camp, tests, student)
-    :by_scaling => keys_by_scaling(camp, tests, student)
-  })
-
+  keys = records(formula, camp, tests).map(own => own?.keys)
   falling = keys.filter_map(key => key).sorted().reversed()
   var expected = Selection { places: [], verdicts: [] }
   for own in keys {
@@ -87,7 +101,7 @@ pub fn selections(formula: Formula, camp: Drawn) -> Selections {
   Selections { full: select(formula, camp, tests), without }
 }
 
-fn seat(selection: Selection, student: Int) -> Str {
+pub fn seat(selection: Selection, student: Int) -> Str {
   match selection.verdicts[student] {
     :selected => "yes"
     :unresolved => "maybe"
@@ -110,4 +124,70 @@ pub fn dependence(ranked: Selections, scaled: Selections, student: Int) -> Depen
     tests_by_ranks: tests_that_matter(ranked, student),
     tests_by_scaling: tests_that_matter(scaled, student),
   }
+}
+
+// Lists the students best first, by name within a tie, and last those with no score.
+pub fn best_first(selection: Selection) -> List<Int> {
+  students = List.filled_by(selection.places.size, student => student)
+  var listed = List<Int>()
+  for place in 1..=students.size {
+    listed.append(students.filter(student => selection.places[student] == place))
+  }
+
+  listed + students.filter(student => selection.places[student] is none)
+}
+
+// `tiebreak` is 0 if the scores differ.
+pub data Decision {
+  ahead: Int,
+  behind: Int,
+  gap: Share,
+  tiebreak: Int,
+  reversed_without: List<Size>,
+}
+
+fn decision(camp: Drawn, ahead: Int, behind: Int) -> Decision {
+  better = record_by_ranks(camp, camp.tests(), ahead) else panic("they have a place")
+  worse = record_by_ranks(camp, camp.tests(), behind) else panic("they have a place")
+  gap = Share {
+    part: better.score.part * worse.score.whole - worse.score.part * better.score.whole,
+    whole: better.score.whole * worse.score.whole,
+  }
+
+  var reversed_without = List<Size>()
+  for left_out in 0..camp.problem_counts.size {
+    others = camp.tests().filter(test => test != left_out)
+    first = record_by_ranks(camp, others, ahead) else continue
+    second = record_by_ranks(camp, others, behind) else continue
+    if second.keys > first.keys { reversed_without.push(left_out) }
+  }
+
+  tiebreak = if gap.part > 0.0 { 0 } else if better.keys.1 > worse.keys.1 { 1 } else { 2 }
+  Decision { ahead, behind, gap, tiebreak, reversed_without }
+}
+
+// Tries every pair of students. Of two decisions that are just as close, one about a selected
+// student comes first, and then the one whose students are nearer in the standings.
+pub fn decisions(camp: Drawn, ranked: Selection) -> List<Decision> {
+  verdicts = ranked.verdicts
+  order = best_first(ranked).filter(student => verdicts[student] != :unranked)
+  best_not_selected = order.find_where(student => verdicts[student] != :selected)
+  last_not_out = order.find_last_where(student => verdicts[student] != :out)
+
+  var found = List<(Decision, Bool, Int)>()
+  for high, ahead in order {
+    for low, behind in order {
+      is_about_selected = verdicts[ahead] == :selected and low == best_not_selected
+      is_about_out = verdicts[behind] == :out and high == last_not_out
+      if is_about_selected or is_about_out {
+        found.push((decision(camp, ahead, behind), is_about_selected, low - high))
+      }
+    }
+  }
+
+  found.sort_by(((own, is_about_selected, distance)) => {
+    (own.gap.value(), -own.tiebreak, not is_about_selected, distance)
+  })
+
+  found.map(entry => entry.0)
 }
