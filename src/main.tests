@@ -1,5 +1,7 @@
 // These tests run the real main, and the real Python module, on a simulated machine.
 import server/scenarios { CommandResult, run_command, write_file }
+import ./drawn { Drawn }
+import ./model_report
 
 const example_sheet: [u8] = embed "../examples/camp.csv"
 const example_report: [u8] = embed "../examples/report.txt"
@@ -20,6 +22,21 @@ test "the example gives its whole report, in either order of rows" with scenario
   with_tool(() => {
     expect run_command("- --team 4", input: "{lines[0]}\n{rows.join("\n")}")
       == CommandResult { stdout: example_report.utf8_lossy() }
+  })
+}
+
+test "the command prints the model's report" (camp: Drawn, count: drawn.Seats) with scenarios {
+  with_tool(() => {
+    run = run_command("- --team {camp.seats} --closest {count}", input: camp.sheet())
+    expect run.exit_code == 0 and run.stderr == ""
+    expect model_report.lines_of(run.stdout) == model_report.expected(camp, count)
+  })
+}
+
+test "the team has six places unless --team says otherwise" with scenarios {
+  input = "student,A:1\na,7\nb,6\nc,5\nd,4\ne,3\nf,2\ng,1\n"
+  with_tool(() => {
+    expect run_command("-", input: input).stdout.contains("Selected: a, b, c, d, e, f\n")
   })
 }
 

@@ -1,4 +1,8 @@
+import ./drawn
 import ./helpers { camp_of }
+import ./model_report
+import ./older
+import ./sheet
 
 // Returns the lines of the section whose title begins with `title`.
 fn section_of(title: Str, rows: [Str], size: TeamSize) -> List<Text> {
@@ -99,4 +103,24 @@ test "the closest decisions are listed, up to the number that was asked for" {
 
 test "a tiny gap doesn't look like a tie" {
   expect gap_cell(Fraction { numerator: 1, denominator: 30_000 }) == "<0.01"
+}
+
+test "every line of the report matches the model on two thousand camps" {
+  set_time_limit(120s)
+  var reports = List<Text>()
+  for at, own in drawn.camps(2000) {
+    count = 1 + at % 9
+    camp = older.total_papers(sheet.parse(own.sheet()))
+    printed = write(camp, own.seats, review.of(camp, own.seats), count)
+    expect model_report.lines_of(printed) == model_report.expected(own, count)
+    reports.push(printed)
+  }
+
+  // The camps have to reach the rarer lines too.
+  for words in [
+    "UNRESOLVED", "Selected: nobody", "Unfilled", "Excused from", "matters", "tiebreak 1",
+    "tiebreak 2",
+  ] {
+    expect reports.count(printed => printed.contains(words)) >= 10
+  }
 }

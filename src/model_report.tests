@@ -1,0 +1,190 @@
+// The report that the model expects. Like the model, it calls none of the program's code. Cells are
+// separated by " | ", since the example's report shows how the columns are lined up.
+import ./drawn { Drawn, student_name, test_name }
+import ./model { Selections, Share }
+import ./review { Selection }
+import ./team { Verdict }
+
+// Puts a printed report in the same form, and leaves out the underlines and the closing rules.
+pub fn lines_of(report: Str) -> List<Text> {
+  report.cut_text("\nRules\n").0
+    .lines()
+    .filter(line => not line.is_empty() and not line.starts_with("---"))
+    .map(
+      line => row(
+        line.split_text("  ").filter(cell => not cell.is_blank()).map(cell => copy cell.trim())
+      )
+    )
+}
+
+fn row(cells: [Text]) -> Text { cells.join(" | ") }
+
+table word(verdict: Verdict) -> Str {
+  :selected   => "selected"
+  :unresolved => "unresolved"
+  :out        => "out"
+  :unranked   => "no score"
+}
+
+fn place(selection: Selection, student: Int) -> Text {
+  if selection.places[student] is some(number) { "{number}" } else { "-" }
+}
+
+fn percent(share: Share) -> Text {
+  ((10_000.0 * share.part / share.whole).round() / 100.0).to_fixed(2)
+}
+
+fn test_names(tests: [Size]) -> Text {
+  if tests.is_empty() { "-" } else { tests.map(test => test_name(test)).join(", ") }
+}
+
+fn names(selection: Selection, verdict: Verdict) -> Text {
+  students = model.best_first(selection).filter(student => selection.verdicts[student] == verdict)
+  if students.is_empty() { "nobody" } else { students.map(own => student_name(own)).join(", ") }
+}
+
+fn team(camp: Drawn, ranked: Selection) -> List<Text> {
+  var lines: List<Text> = [
+    "Team of {camp.seats} by tied ranks",
+    "Selected: {names(ranked, :selected)}",
+  ]
+  spare = camp.seats - ranked.verdicts.count(own => own == :selected)
+  places = if spare == 1 { "1 place" } else { "{spare} places" }
+  if ranked.verdicts.has(:unresolved) {
+    lines.push("UNRESOLVED, for the coaches to decide: {places} among {names(ranked, :unresolved)}")
+  }
+
+  if ranked.verdicts.count(own => own != :unranked) < camp.seats {
+    lines.push("Unfilled: {places}, since too few students have a score")
+  }
+
+  if ranked.verdicts.has(:unranked) {
+    lines.push("Excused from every test, for the coaches to consider: {names(ranked, :unranked)}")
+  }
+
+  lines
+}
+
+fn dependences(ranked: Selections, scaled: Selections) -> List<Text> {
+  var lines: List<Text> = [
+    "What each place depends on",
+    "A test is named if leaving it out changes the student's team place.",
+    "Student | Team | Secure | Formula | Tests, by tied ranks | Tests, by scaling",
+  ]
+
+  selections = [ranked.full, scaled.full] + ranked.without + scaled.without
+  for student in model.best_first(ranked.full) {
+    if selections.all(own => model.seat(own, student) == "no") { continue }
+    dependence = model.dependence(ranked, scaled, student)
+    lines.push(row([
+      student_name(student),
+      word(ranked.full.verdicts[student]),
+      if selections.all(own => model.seat(own, student) == "yes") { "yes" } else { "no" },
+      if dependence.on_formula { "matters" } else { "-" },
+      test_names(dependence.tests_by_ranks),
+      test_names(dependence.tests_by_scaling),
+    ]))
+  }
+
+  lines
+}
+
+fn moved(before: Selection, after: Selection) -> List<Int> {
+  model.best_first(before).filter(own => model.seat(before, own) != model.seat(after, own))
+}
+
+fn formula_changes(ranked: Selection, scaled: Selection) -> List<Text> {
+  rows = moved(ranked, scaled).map(student => {
+    cells =
+      [ranked, scaled].map(own => "{word(own.verdicts[student])} (place {place(own, student)})")
+    "{student_name(student)} | {row(cells)}"
+  })
+
+  title = "Places that depend on the formula"
+  if rows.is_empty() {
+    return [title, "None. Both formulas make the same selection."]
+  }
+
+  [title, "Student | By tied ranks | By scaling"] + rows
+}
+
+fn changes(made: Selections, test: Int) -> Text {
+  repeat = made.without[test]
+  cells = moved(made.full, repeat).map(own => "{student_name(own)} ({word(repeat.verdicts[own])})")
+  if cells.is_empty() { "no change" } else { cells.join(", ") }
+}
+
+fn left_out(camp: Drawn, ranked: Selections, scaled: Selections) -> List<Text> {
+  var lines: List<Text> = [
+    "With each test left out",
+    "Left out | Formula | Changes from that formula's selection",
+  ]
+
+  for test in camp.tests() {
+    lines.push("{test_name(test)} | tied ranks | {changes(ranked, test)}")
+    lines.push("{test_name(test)} | scaling | {changes(scaled, test)}")
+  }
+
+  lines
+}
+
+const criteria: [Str] = ["score", "tiebreak 1, best test", "tiebreak 2, mark per problem"]
+
+fn closest(camp: Drawn, ranked: Selection, count: Int) -> List<Text> {
+  var lines: List<Text> = ["Closest decisions by tied ranks"]
+  if ranked.verdicts.has(:unresolved) {
+    lines.push("Still tied after both tiebreaks: {names(ranked, :unresolved)}")
+  }
+
+  decisions = model.decisions(camp, ranked)
+  if decisions.is_empty() { return lines + ["No student was chosen over another."] }
+  lines.push("Ahead | Behind | Gap % | Decided by | Reversed without")
+  for own in decisions.first_items(count) {
+    // No gap in a camp this small is below 0.01%.
+    lines.push(row([
+      student_name(own.ahead),
+      student_name(own.behind),
+      percent(own.gap),
+      criteria[own.tiebreak],
+      test_names(own.reversed_without),
+    ]))
+  }
+
+  lines
+}
+
+fn paper(camp: Drawn, test: Int, student: Int) -> Text {
+  total = model.total(camp, test, student) else return "excused"
+  "{total} ({model.rank(model.field(camp, test), total)})"
+}
+
+// Shows each student's papers on the tests in `shown`.
+fn standings(
+  formula: model.Formula,
+  camp: Drawn,
+  selection: Selection,
+  shown: [Int],
+) -> List<Text> {
+  records = model.records(formula, camp, camp.tests())
+  header = row(["Place", "Student"] + shown.map(test => test_name(test)) + ["Score %", "Team"])
+  [header] + model.best_first(selection).map(student => {
+    papers = shown.map(test => paper(camp, test, student))
+    score = records[student].map(own => percent(own.score)) else "-"
+    verdict = "{word(selection.verdicts[student])}"
+    row([place(selection, student), student_name(student)] + papers + [score, verdict])
+  })
+}
+
+pub fn expected(camp: Drawn, decision_count: Int) -> List<Text> {
+  ranked = model.selections(:by_ranks, camp)
+  scaled = model.selections(:by_scaling, camp)
+  team(camp, ranked.full)
+    + dependences(ranked, scaled)
+    + formula_changes(ranked.full, scaled.full)
+    + left_out(camp, ranked, scaled)
+    + closest(camp, ranked.full, decision_count)
+    + ["Standings by tied ranks", "Each test shows the total, and the rank in brackets."]
+    + standings(:by_ranks, camp, ranked.full, camp.tests())
+    + ["Older standings, by scaling"]
+    + standings(:by_scaling, camp, scaled.full, [])
+}
