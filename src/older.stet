@@ -1,6 +1,6 @@
 // Calls the camp's older Python module, python/camp_scoring.py. older.py answers the port.
 import ./camp { Camp, Test, Total }
-import ./sheet { Mark, Sheet }
+import ./sheet { Mark, Paper, Sheet }
 
 // The place comes from the exact score. `basis_points` is that score rounded for printing.
 pub data Standing { place: Int, basis_points: Int } where place >= 1 and 0 <= basis_points <= 10_000
@@ -8,15 +8,48 @@ pub data Standing { place: Int, basis_points: Int } where place >= 1 and 0 <= ba
 pub port Older {
   totals(papers: [List<Mark>]) readonly -> List<Total>
     guarded claim result.size == papers.size
+    guarded claim every at, marks in papers { result[at] == marks.sum() }
 
   standings(tests: [List<Total?>], student_count: Size) readonly -> List<Standing?>
     guarded claim result.size == student_count
 }
 
+// An excused paper has no total, and any other has the sum of its marks.
+spec fn is_total_of(paper: Paper, total: Total?) -> Bool {
+  match paper {
+    :excused => total is none
+    :marked(marks) => total is some(points) and points == marks.sum()
+  }
+}
+
+pub spec fn is_totaled_test(marked: sheet.Test, totaled: Test) -> Bool {
+  totaled.name == marked.name
+    and totaled.problem_count == marked.problem_count
+    and totaled.totals.size == marked.papers.size
+    and every student, paper in marked.papers { is_total_of(paper, totaled.totals[student]) }
+}
+
+pub spec fn is_totaled(marks: Sheet, camp: Camp) -> Bool {
+  camp.students == marks.students
+    and camp.tests.size == marks.tests.size
+    and every at, test in marks.tests { is_totaled_test(test, camp.tests[at]) }
+}
+
 // Only the papers that were sat go to Python, so an absence can't come back as a total.
 fn total_test(test: sheet.Test) -> Test {
+  claim is_totaled_test(test, result)
+
   var sitters = List<Size>(), papers = List<List<Mark>>()
   for student, paper in test.papers {
+    invariant sitters.size == papers.size
+    invariant every at, sitter in sitters {
+      sitter < student and test.papers[sitter] is :marked(marks) and marks == papers[at]
+    }
+
+    invariant every earlier in 0..student {
+      test.papers[earlier] is :excused or sitters.has(earlier)
+    }
+
     if paper is :marked(marks) {
       sitters.push(student)
       papers.push(marks)
@@ -24,11 +57,25 @@ fn total_test(test: sheet.Test) -> Test {
   }
 
   var totals: List<Total?> = List.filled(test.papers.size, none)
-  for at, total in Older.totals(papers) { totals[sitters[at]] = total }
+  for at, total in Older.totals(papers) {
+    invariant totals.size == test.papers.size
+    invariant every student, paper in test.papers {
+      if paper is :excused { totals[student] is none }
+    }
+
+    invariant every done in 0..at {
+      is_total_of(test.papers[sitters[done]], totals[sitters[done]])
+    }
+
+    totals[sitters[at]] = total
+  }
+
   Test { name: test.name, problem_count: test.problem_count, totals }
 }
 
 pub fn total_papers(marks: Sheet) -> Camp {
+  claim is_totaled(marks, result)
+
   Camp { students: marks.students, tests: marks.tests.map(test => total_test(test)) }
 }
 

@@ -1,3 +1,5 @@
+import sim
+import tasks
 import ./helpers { camp_of }
 
 test "Python totals each paper, and an absence has no total" (papers: List<sheet.Paper>) {
@@ -18,4 +20,29 @@ test "Python scales by the top score, and leaves absences out" {
     none,
     Standing { place: 1, basis_points: 10_000 },
   ]
+}
+
+// Stands in for a Python module that someone has changed.
+type FakePython { totals: List<Total> = [], standings: List<Standing?> = [] }
+
+FakePython is Older {
+  fn totals(self, _papers: [List<Mark>]) -> List<Total> { @totals }
+  fn standings(self, _tests: [List<Total?>], _count: Size) -> List<Standing?> { @standings }
+}
+
+fn accepts_totals(totals: List<Total>) -> Bool {
+  sim.allow_panics(1)
+  papers: List<Paper> = [:marked([7, 2]), :excused, :marked([0, 3])]
+  test = sheet.Test { name: "A", problem_count: 2, papers }
+  _ = tasks.isolated(() => with Older = FakePython { totals } { total_test(test) }) catch _ {
+    return false
+  }
+
+  true
+}
+
+test "a wrong total from Python stops the program" {
+  expect accepts_totals([9, 3])
+  expect not accepts_totals([7, 0]) and not accepts_totals([3, 9]) and not accepts_totals([9, 4])
+  expect not accepts_totals([9]) and not accepts_totals([9, 3, 0])
 }
