@@ -1,5 +1,6 @@
 // Calls the camp's older Python module, python/camp_scoring.py. older.py answers the port.
 import ./camp { Camp, Test, Total }
+import ./rules
 import ./sheet { Mark, Paper, Sheet }
 
 // The place comes from the exact score. `basis_points` is that score rounded for printing.
@@ -11,7 +12,43 @@ pub port Older {
     guarded claim every at, marks in papers { result[at] == marks.sum() }
 
   standings(tests: [List<Total?>], student_count: Size) readonly -> List<Standing?>
+    require every totals in tests { totals.size == student_count }
     guarded claim result.size == student_count
+    // A student has a standing exactly if they sat a test.
+    guarded claim every student, own in result {
+      (own is none) == every totals in tests { totals[student] is none }
+    }
+    guarded claim treats_alike(tests, result)
+}
+
+// Says whether students with identical totals and absences have identical standings. It uses a map
+// because comparing every pair slows a large camp down.
+fn treats_alike(tests: [List<Total?>], found: [Standing?]) -> Bool {
+  require every totals in tests { totals.size == found.size }
+  claim if result {
+    every a in 0..found.size {
+      every b in 0..found.size {
+        if every totals in tests { totals[a] == totals[b] } { found[a] == found[b] }
+      }
+    }
+  }
+
+  var by_record = Map<List<Total?>, Standing?>()
+  for student, own in found {
+    invariant every earlier in 0..student {
+      by_record.get(record_of(tests, earlier)) == some(found[earlier])
+    }
+
+    if by_record.get_or_insert(record_of(tests, student), own) != own { return false }
+  }
+
+  true
+}
+
+fn record_of(tests: [List<Total?>], student: Size) -> List<Total?> {
+  require every totals in tests { student < totals.size }
+
+  tests.map(totals => totals[student])
 }
 
 // An excused paper has no total, and any other has the sum of its marks.
@@ -79,7 +116,31 @@ pub fn total_papers(marks: Sheet) -> Camp {
   Camp { students: marks.students, tests: marks.tests.map(test => total_test(test)) }
 }
 
+spec fn sat_nothing(tests: [Test], student: Int) -> Bool {
+  every test in tests { rules.total_of(test, student) is none }
+}
+
+// What's known of Python's standings, since the port's guards stop the program otherwise.
+pub spec fn is_fair(tests: [Test], found: [Standing?]) -> Bool {
+  (every student, own in found { (own is none) == sat_nothing(tests, student) })
+    and every a in 0..found.size {
+      every b in 0..found.size {
+        if rules.have_same_totals(tests, a, b) { found[a] == found[b] }
+      }
+    }
+}
+
+// Says that Python was asked about just these tests, and gave these standings.
+pub spec fn is_answer_for(tests: [Test], found: [Standing?]) -> Bool {
+  any Older.standings(asked, _) returned answer {
+    asked == tests.map(test => test.totals) and answer == found
+  }
+}
+
 // Scales each test by its top score. A student who sat no test has no standing.
 pub fn standings(camp: Camp) -> List<Standing?> {
+  claim result.size == camp.students.size and is_fair(camp.tests, result)
+  claim is_answer_for(camp.tests, result)
+
   Older.standings(camp.tests.map(test => test.totals), camp.students.size)
 }

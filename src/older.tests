@@ -46,3 +46,35 @@ test "a wrong total from Python stops the program" {
   expect not accepts_totals([7, 0]) and not accepts_totals([3, 9]) and not accepts_totals([9, 4])
   expect not accepts_totals([9]) and not accepts_totals([9, 3, 0])
 }
+
+fn accepts_standings(rows: [Str], answer: List<Standing?>) -> Bool {
+  sim.allow_panics(1)
+  camp = camp_of(rows)
+  _ = tasks.isolated(() => with Older = FakePython { standings: answer } {
+    standings(camp)
+  }) catch _ {
+    return false
+  }
+
+  true
+}
+
+fn at(place: Int, basis_points: Int) -> Standing? { Standing { place, basis_points } }
+
+test "different standings for identical records stop the program" {
+  twins: [Str] = ["a 4 -", "b 8 1", "c 4 -"]
+  expect accepts_standings(twins, [at(2, 5000), at(1, 10_000), at(2, 5000)])
+  expect not accepts_standings(twins, [at(2, 5000), at(1, 10_000), at(3, 5000)])
+  expect not accepts_standings(twins, [at(2, 5000), at(1, 10_000), at(2, 4999)])
+
+  // An absence and a zero are different records.
+  expect accepts_standings(["a 4 -", "b 4 0"], [at(1, 10_000), at(2, 5000)])
+}
+
+test "a score for a student who sat nothing stops the program, and so does a missing score" {
+  rows: [Str] = ["a - 0", "b - -"]
+  expect accepts_standings(rows, [at(1, 0), none])
+  expect not accepts_standings(rows, [at(1, 0), at(1, 0)])
+  expect not accepts_standings(rows, [none, none])
+  expect not accepts_standings(rows, [at(1, 0)])
+}
