@@ -1,6 +1,6 @@
 // Makes the selection by both formulas, repeats it with each test left out, and finds what each
 // student's team place depends on.
-import ./camp { Camp }
+import ./camp { Camp, Test }
 import ./older
 import ./ranks { Merit }
 import ./rules
@@ -27,52 +27,78 @@ fn selection(take places: List<Int?>, size: TeamSize) -> Selection {
   Selection { places, verdicts }
 }
 
-fn compare(camp: Camp, size: TeamSize) -> Comparison {
-  // The totals decide the merits, those decide the places, and those decide the verdicts.
-  claim result.merits.size == camp.students.size
-  claim every student, own in result.merits {
-    rules.describes(rules.tally(camp.tests, student), own)
-  }
+// The totals decide the merits, those decide the places, and those decide the verdicts. The older
+// formula's places are the ones in its standings.
+spec fn follows_from(made: Comparison, tests: [Test], student_count: Int, size: Int) -> Bool {
+  made.merits.size == student_count
+    and (every student, own in made.merits { rules.describes(rules.tally(tests, student), own) })
+    and rules.is_in_order(made.merits, made.by_ranks.places)
+    and team.is_cut(made.by_ranks.places, size, made.by_ranks.verdicts)
+    and made.scaled.size == student_count
+    and older.is_fair(tests, made.scaled)
+    and made.by_scaling.places == made.scaled.map(own => own?.place)
+    and team.is_cut(made.by_scaling.places, size, made.by_scaling.verdicts)
+}
 
-  claim rules.is_in_order(result.merits, result.by_ranks.places)
-  claim team.is_cut(result.by_ranks.places, size, result.by_ranks.verdicts)
-  claim team.is_cut(result.by_scaling.places, size, result.by_scaling.verdicts)
+spec fn stand_alike(made: Selection, a: Int, b: Int) -> Bool {
+  made.places.get(a) == made.places.get(b) and made.verdicts.get(a) == made.verdicts.get(b)
+}
 
-  // Students with identical totals and absences get identical standings.
-  claim every a in 0..camp.students.size {
-    every b in 0..camp.students.size {
-      if rules.have_same_totals(camp.tests, a, b) {
-        result.merits[a] == result.merits[b]
-          and result.by_ranks.places[a] == result.by_ranks.places[b]
-          and result.by_ranks.verdicts[a] == result.by_ranks.verdicts[b]
+// Students with identical totals and absences get identical standings, by both formulas.
+spec fn treats_alike(made: Comparison, tests: [Test]) -> Bool {
+  every a in 0..made.merits.size {
+    every b in 0..made.merits.size {
+      if rules.have_same_totals(tests, a, b) {
+        made.merits[a] == made.merits[b]
+          and made.scaled.get(a) == made.scaled.get(b)
+          and stand_alike(made.by_ranks, a, b)
+          and stand_alike(made.by_scaling, a, b)
       }
     }
   }
+}
 
-  // Nobody stands below a student who sat the same tests and never outscored them.
-  claim every a in 0..camp.students.size {
-    every b in 0..camp.students.size {
-      if rules.is_never_outscored(camp.tests, a, b) and result.by_ranks.places[a] is some(own) {
-        result.by_ranks.places[b] is some(other) and own <= other
+// Nobody stands below a student who sat the same tests and never outscored them.
+spec fn rewards_better_totals(places: [Int?], tests: [Test]) -> Bool {
+  every a in 0..places.size {
+    every b in 0..places.size {
+      if rules.is_never_outscored(tests, a, b) and places[a] is some(own) {
+        places[b] is some(other) and own <= other
       }
     }
   }
+}
 
-  // A tie that survives the tiebreaks is never settled in favor of either student.
-  claim every a in 0..camp.students.size {
-    every b in 0..camp.students.size {
-      if result.merits[a] is some(x)
-          and result.merits[b] is some(y)
+// A tie that survives the tiebreaks is never settled in favor of either student.
+spec fn leaves_ties(made: Comparison) -> Bool {
+  every a in 0..made.merits.size {
+    every b in 0..made.merits.size {
+      if made.merits[a] is some(x)
+          and made.merits[b] is some(y)
           and not rules.beats(x, y)
           and not rules.beats(y, x) {
-        result.by_ranks.verdicts[a] == result.by_ranks.verdicts[b]
+        made.by_ranks.verdicts.get(a) == made.by_ranks.verdicts.get(b)
       }
     }
   }
+}
 
-  // Whatever places Python returns, neither team is too large.
-  claim result.by_ranks.verdicts.count(own => own == :selected) <= size
-  claim result.by_scaling.verdicts.count(own => own == :selected) <= size
+spec fn is_within(made: Selection, size: Int) -> Bool {
+  made.verdicts.count(own => own == :selected) <= size
+}
+
+spec fn is_comparison_of(made: Comparison, tests: [Test], student_count: Int, size: Int) -> Bool {
+  follows_from(made, tests, student_count, size)
+    and treats_alike(made, tests)
+    and rewards_better_totals(made.by_ranks.places, tests)
+    and leaves_ties(made)
+    and is_within(made.by_ranks, size)
+    and is_within(made.by_scaling, size)
+}
+
+fn compare(camp: Camp, size: TeamSize) -> Comparison {
+  claim is_comparison_of(result, camp.tests, camp.students.size, size)
+  claim older.is_answer_for(camp.tests, result.scaled)
 
   merits = ranks.merits(camp)
   scaled = older.standings(camp)
@@ -81,7 +107,22 @@ fn compare(camp: Camp, size: TeamSize) -> Comparison {
   Comparison { merits, scaled, by_ranks, by_scaling }
 }
 
+// The full comparison is made from every test, and each repeat lacks just its own.
+pub spec fn is_review_of(findings: Review, camp: Camp, size: Int) -> Bool {
+  is_comparison_of(findings.full, camp.tests, camp.students.size, size)
+    and findings.without.size == camp.tests.size
+    and every test, rerun in findings.without {
+      is_comparison_of(rerun, camp.tests.without(test), camp.students.size, size)
+    }
+}
+
 pub fn of(camp: Camp, size: TeamSize) -> Review {
+  claim is_review_of(result, camp, size)
+  claim older.is_answer_for(camp.tests, result.full.scaled)
+  claim every test, rerun in result.without {
+    older.is_answer_for(camp.tests.without(test), rerun.scaled)
+  }
+
   without = List.filled_by(camp.tests.size, test => compare(camp.without_test(test), size))
   Review { full: compare(camp, size), without }
 }
