@@ -116,15 +116,60 @@ pub spec fn is_review_of(findings: Review, camp: Camp, size: Int) -> Bool {
     }
 }
 
+// An excused student's score is the same as in the repeat that lacks that test. By tied ranks, so
+// are their tiebreaks.
+spec fn leaves_absences_out(findings: Review, tests: [Test]) -> Bool {
+  findings.without.size == tests.size and every at, rerun in findings.without {
+    agree_on_absent(tests[at], findings.full, rerun) and every student, total in tests[at].totals {
+      if total is none {
+        rerun.merits.get(student) == findings.full.merits.get(student)
+      }
+    }
+  }
+}
+
+spec fn agree_on_absent(missed: Test, full: Comparison, rerun: Comparison) -> Bool {
+  every student, total in missed.totals {
+    if total is none { older_score(rerun, student) == older_score(full, student) }
+  }
+}
+
+spec fn older_score(made: Comparison, student: Int) -> Int? {
+  if 0 <= student < made.scaled.size { made.scaled[student]?.basis_points } else { none }
+}
+
+// No single answer from Python shows whether it scored an absence, but the repeats do.
+fn ignores_absences(missed: Test, full: Comparison, rerun: Comparison) -> Bool {
+  claim result == agree_on_absent(missed, full, rerun)
+
+  for student, total in missed.totals {
+    if total is none and full.scaled[student]?.basis_points != rerun.scaled[student]?.basis_points {
+      return false
+    }
+  }
+
+  true
+}
+
 pub fn of(camp: Camp, size: TeamSize) -> Review {
   claim is_review_of(result, camp, size)
+  claim leaves_absences_out(result, camp.tests)
   claim older.is_answer_for(camp.tests, result.full.scaled)
   claim every test, rerun in result.without {
     older.is_answer_for(camp.tests.without(test), rerun.scaled)
   }
 
   without = List.filled_by(camp.tests.size, test => compare(camp.without_test(test), size))
-  Review { full: compare(camp, size), without }
+  full = compare(camp, size)
+  for at, test in camp.tests {
+    invariant every done in 0..at { agree_on_absent(camp.tests[done], full, without[done]) }
+
+    if not ignores_absences(test, full, without[at]) {
+      panic("the older formula has to leave an excused absence out of the score")
+    }
+  }
+
+  Review { full, without }
 }
 
 // Lists them best first.

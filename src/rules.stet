@@ -112,11 +112,13 @@ pub proof fn absence_is_left_out(camp: Camp, missed: Size, student: Size) {
   tally_skips(camp.tests, missed, student)
 }
 
-proof fn tally_skips(tests: [Test], missed: Int, student: Int) {
-  require 0 <= missed < tests.size and total_of(tests[missed], student) is none
-  claim tally(tests, student) == tally(tests.without(missed), student)
+pub proof fn tally_skips(tests: [Test], missed: Int, student: Int) {
+  about tally(tests.without(missed), student)
+  claim if 0 <= missed < tests.size and total_of(tests[missed], student) is none {
+    tally(tests, student) == tally(tests.without(missed), student)
+  }
 
-  if missed < tests.size - 1 { tally_skips(tests[..tests.size - 1], missed, student) }
+  if 0 <= missed < tests.size - 1 { tally_skips(tests[..tests.size - 1], missed, student) }
 }
 
 pub spec fn have_same_totals(tests: [Test], a: Int, b: Int) -> Bool {
