@@ -139,12 +139,11 @@ fn dependences(camp: Camp, findings: Review) -> Text {
   ]
 
   for student in team.in_order(findings.full.by_ranks.places) {
-    verdict = findings.full.by_ranks.verdicts[student]
+    if not findings.is_contender(student) { continue }
     dependence = findings.dependence(student)
-    if verdict is :out | :unranked and dependence.is_empty() { continue }
     rows.push([
       camp.students[student],
-      verdict.label,
+      findings.full.by_ranks.verdicts[student].label,
       if findings.is_secure(student) { "yes" } else { "no" },
       if dependence.on_formula { "matters" } else { "-" },
       list_tests(camp, dependence.tests_by_ranks),

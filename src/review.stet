@@ -177,9 +177,21 @@ pub fn Selection.students_who_are(self, verdict: Verdict) -> List<Size> {
   team.in_order(@places).filter(student => @verdicts[student] == verdict)
 }
 
+spec fn is_marked(made: Selection, student: Int, verdict: Verdict) -> Bool {
+  made.verdicts.get(student) == verdict
+}
+
+// The student gains or loses a place, or a share in the tie for one.
+spec fn moves(before: Selection, after: Selection, student: Int) -> Bool {
+  is_marked(before, student, :selected) != is_marked(after, student, :selected)
+    or is_marked(before, student, :unresolved) != is_marked(after, student, :unresolved)
+}
+
 // Says whether a student's team place differs between two selections. One who is out in the first
 // and has no score in the second is off the team both times.
 pub fn Selection.differs_for(self, other: Selection, student: Size) -> Bool {
+  claim result == moves(self, other, student)
+
   match (@verdicts[student], other.verdicts[student]) {
     (:out | :unranked, :out | :unranked) => false
     (before, after) => before != after
@@ -187,6 +199,17 @@ pub fn Selection.differs_for(self, other: Selection, student: Size) -> Bool {
 }
 
 pub fn Review.dependence(self, student: Size) -> Dependence {
+  claim result.on_formula == moves(@full.by_ranks, @full.by_scaling, student)
+
+  // It names each test whose repeat moves the student, once and in order, and no other.
+  claim result.tests_by_ranks.map(test => Int(test))
+    == range_list(0, @without.size)
+      .filter(test => { moves(@full.by_ranks, @without[test].by_ranks, student) })
+
+  claim result.tests_by_scaling.map(test => Int(test))
+    == range_list(0, @without.size)
+      .filter(test => { moves(@full.by_scaling, @without[test].by_scaling, student) })
+
   var tests_by_ranks = List<Size>(), tests_by_scaling = List<Size>()
   for test, rerun in @without {
     if @full.by_ranks.differs_for(rerun.by_ranks, student) { tests_by_ranks.push(test) }
@@ -204,6 +227,23 @@ pub fn Dependence.is_empty(self) -> Bool {
 spec fn is_selected_by_both(comparison: Comparison, student: Int) -> Bool {
   comparison.by_ranks.verdicts.get(student) == :selected
     and comparison.by_scaling.verdicts.get(student) == :selected
+}
+
+spec fn is_off_team(made: Selection, student: Int) -> Bool {
+  not is_marked(made, student, :selected) and not is_marked(made, student, :unresolved)
+}
+
+spec fn is_off_both_teams(comparison: Comparison, student: Int) -> Bool {
+  is_off_team(comparison.by_ranks, student) and is_off_team(comparison.by_scaling, student)
+}
+
+// Says whether a student has a place, or a tie for one, in any of the selections.
+pub fn Review.is_contender(self, student: Size) -> Bool {
+  claim result
+    != (is_off_both_teams(@full, student)
+      and every rerun in @without { is_off_both_teams(rerun, student) })
+
+  @full.by_ranks.verdicts[student] is :selected | :unresolved or not @dependence(student).is_empty()
 }
 
 pub fn Review.is_secure(self, student: Size) -> Bool {
