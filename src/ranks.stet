@@ -24,6 +24,8 @@ fn percentile(test: Test, total: Total) -> Fraction {
 // Returns twice the rank, counted from the top. Tied students share the average of their ranks, so
 // two who tie for first both have rank 1.5.
 pub fn doubled_rank(test: Test, total: Total) -> Int {
+  claim result == rules.first_rank(test, total) + rules.last_rank(test, total)
+
   share = percentile(test, total)
   share.denominator - share.numerator + 1
 }
@@ -102,6 +104,7 @@ fn place(own: Merit, all: [Merit?]) -> Int {
 // Numbers the students from 1, best first. Those who stay tied share a place, as in 1, 2, 2, 4.
 pub fn places(all: [Merit?]) -> List<Int?> {
   claim rules.is_in_order(all, result)
+  claim rules.is_numbered(all, result)
 
   all.map(own => own.map(known => place(known, all)))
 }

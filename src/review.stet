@@ -33,6 +33,7 @@ spec fn follows_from(made: Comparison, tests: [Test], student_count: Int, size: 
   made.merits.size == student_count
     and (every student, own in made.merits { rules.describes(rules.tally(tests, student), own) })
     and rules.is_in_order(made.merits, made.by_ranks.places)
+    and rules.is_numbered(made.merits, made.by_ranks.places)
     and team.is_cut(made.by_ranks.places, size, made.by_ranks.verdicts)
     and made.scaled.size == student_count
     and older.is_fair(tests, made.scaled)
@@ -174,6 +175,15 @@ pub fn of(camp: Camp, size: TeamSize) -> Review {
 
 // Lists them best first.
 pub fn Selection.students_who_are(self, verdict: Verdict) -> List<Size> {
+  claim team.is_best_first(result, @places)
+  claim every student in 0..@places.size {
+    result.has(student) == is_marked(self, student, verdict)
+  }
+
+  claim every later in 0..result.size {
+    every earlier in 0..later { result[earlier] != result[later] }
+  }
+
   team.in_order(@places).filter(student => @verdicts[student] == verdict)
 }
 

@@ -18,16 +18,23 @@ pub spec fn total_of(test: Test, student: Int) -> Int? {
   if 0 <= student < test.totals.size { test.totals[student] } else { none }
 }
 
-// Rank r among n students earns n - r + 0.5 points out of n. Tied students share the average of the
-// ranks from `first` to `last`.
+// The students who have this total fill the ranks from `first_rank` to `last_rank`, and share the
+// average of those.
+pub spec fn first_rank(test: Test, total: Int) -> Int {
+  1 + test.totals.count(other => other is some(points) and points > total)
+}
+
+pub spec fn last_rank(test: Test, total: Int) -> Int {
+  test.totals.count(other => other is some(points) and points >= total)
+}
+
+// Rank r among n students earns n - r + 0.5 points out of n.
 pub spec fn on_test(test: Test, student: Int) -> Tally? {
   claim if result is some(own) { own.earned > 0 and own.available > 0 }
 
   total = try total_of(test, student)
   field = test.totals.count(other => other is not none)
-  first = 1 + test.totals.count(other => other is some(points) and points > total)
-  last = test.totals.count(other => other is some(points) and points >= total)
-  earned = 2 * field - (first + last) + 1
+  earned = 2 * field - (first_rank(test, total) + last_rank(test, total)) + 1
   available = 2 * field
   Tally {
     earned,
@@ -97,6 +104,16 @@ pub spec fn is_in_order(merits: [Merit?], places: [Int?]) -> Bool {
         }
       }
     }
+}
+
+// A place is one more than the number of students who are ahead.
+pub spec fn is_numbered(merits: [Merit?], places: [Int?]) -> Bool {
+  places.size == merits.size and every student, own in merits {
+    if own is some(merit) {
+      places[student] is some(place)
+        and place == 1 + merits.count(other => other is some(rival) and beats(rival, merit))
+    }
+  }
 }
 
 // An excused absence leaves a student's score and tiebreaks just as if the test had never been

@@ -95,8 +95,25 @@ proof fn never_too_many(places: [Int?], size: Int) {
   }
 }
 
+// No student is listed after one with a worse place, or with none.
+pub spec fn is_best_first(students: [Size], places: [Int?]) -> Bool {
+  (every student in students { student < places.size }) and every later in 0..students.size {
+    every earlier in 0..later {
+      if places[students[later]] is some(worse) {
+        places[students[earlier]] is some(better) and better <= worse
+      }
+    }
+  }
+}
+
 // Lists the students best first, and then those with no score. Ties keep their order.
 pub fn in_order(places: [Int?]) -> List<Size> {
+  claim is_best_first(result, places)
+  claim result.size == places.size and every student in 0..places.size { result.has(student) }
+  claim every later in 0..result.size {
+    every earlier in 0..later { result[earlier] != result[later] }
+  }
+
   var students: List<Size> = List.filled_by(places.size, student => student)
   students.sort_by(student => (places[student] is none, places[student] else 0))
   students
