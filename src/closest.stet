@@ -1,48 +1,184 @@
 // Finds the closest decisions in the selection by tied ranks.
 import ./fraction { Fraction }
-import ./ranks { Criterion }
-import ./review { Comparison }
+import ./ranks { Criterion, Merit }
+import ./review { Comparison, Selection, is_marked }
+import ./rules { is_more }
+import ./team
 
 // Two students on different sides of the cut. `gap` is the difference between their scores.
 pub data Decision { ahead: Size, behind: Size, gap: Fraction, decided_by: Criterion }
 
+spec fn merit_of(made: Comparison, student: Int) -> Merit? {
+  if 0 <= student < made.merits.size { made.merits[student] } else { none }
+}
+
+spec fn is_level(a: Fraction, b: Fraction) -> Bool { not is_more(a, b) and not is_more(b, a) }
+
+// The students are level on every criterion before this one, and not on this one.
+spec fn first_differ_on(a: Merit, b: Merit, criterion: Criterion) -> Bool {
+  match criterion {
+    :score => not is_level(a.score, b.score)
+    :best_test => is_level(a.score, b.score) and not is_level(a.best_test, b.best_test)
+    :mark_per_problem => is_level(a.score, b.score)
+      and is_level(a.best_test, b.best_test)
+      and not is_level(a.mark_per_problem, b.mark_per_problem)
+  }
+}
+
+spec fn is_difference(gap: Fraction, a: Fraction, b: Fraction) -> Bool {
+  gap.denominator == a.denominator * b.denominator
+    and gap.numerator == a.numerator * b.denominator - b.numerator * a.denominator
+}
+
+spec fn is_explained(own: Decision, full: Comparison) -> Bool {
+  merit_of(full, own.ahead) is some(better)
+    and merit_of(full, own.behind) is some(worse)
+    and is_difference(own.gap, better.score, worse.score)
+    and first_differ_on(better, worse, own.decided_by)
+}
+
 fn decision(full: Comparison, ahead: Size, behind: Size) -> Decision {
+  claim result.ahead == ahead and result.behind == behind and is_explained(result, full)
+
   better = full.merits[ahead] else panic("a student with a place has a score")
   worse = full.merits[behind] else panic("a student with a place has a score")
   decided_by = better.first_difference(worse) else panic("tied students share a verdict")
   Decision { ahead, behind, gap: better.score.minus(worse.score), decided_by }
 }
 
+spec fn is_closer(a: Decision, b: Decision) -> Bool {
+  is_more(b.gap, a.gap)
+    or (is_level(a.gap, b.gap)
+      and a.decided_by != b.decided_by
+      and (b.decided_by == :score or a.decided_by == :mark_per_problem))
+}
+
 // Of two equal gaps, the one that needed a later tiebreak is closer.
 fn Decision.is_closer_than(self, other: Decision) -> Bool {
+  claim result == is_closer(self, other)
+
   if @gap.equals(other.gap) { return Int(@decided_by) > Int(other.decided_by) }
   other.gap.exceeds(@gap)
 }
 
+spec fn is_passed_over(made: Selection, student: Int) -> Bool {
+  is_marked(made, student, :unresolved) or is_marked(made, student, :out)
+}
+
+spec fn is_still_in(made: Selection, student: Int) -> Bool {
+  is_marked(made, student, :selected) or is_marked(made, student, :unresolved)
+}
+
+spec fn stands_above(made: Selection, a: Int, b: Int) -> Bool {
+  made.places.get(a) is some(some(higher))
+    and made.places.get(b) is some(some(lower))
+    and higher < lower
+}
+
+spec fn is_best_passed_over(made: Selection, student: Int) -> Bool {
+  is_passed_over(made, student) and every other in 0..made.places.size {
+    not (is_passed_over(made, other) and stands_above(made, other, student))
+  }
+}
+
+spec fn is_last_still_in(made: Selection, student: Int) -> Bool {
+  is_still_in(made, student) and every other in 0..made.places.size {
+    not (is_still_in(made, other) and stands_above(made, student, other))
+  }
+}
+
+spec fn is_pair(made: Selection, ahead: Int, behind: Int) -> Bool {
+  stands_above(made, ahead, behind)
+    and ((is_marked(made, ahead, :selected) and is_best_passed_over(made, behind))
+      or (is_last_still_in(made, ahead) and is_marked(made, behind, :out)))
+}
+
+// Nobody on either side of the cut is left out, if there's someone to compare them with.
+spec fn covers_the_cut(found: [Decision], made: Selection) -> Bool {
+  every a in 0..made.places.size {
+    every b in 0..made.places.size {
+      (not (is_marked(made, a, :selected) and is_passed_over(made, b))
+          or any own in found { own.ahead == a })
+        and (not (is_still_in(made, a) and is_marked(made, b, :out))
+          or any own in found { own.behind == b })
+    }
+  }
+}
+
 // Pairs each selected student with the best who wasn't selected, and each student who is out with
-// the last who isn't. The closest pair comes first.
-pub fn decisions(full: Comparison) -> List<Decision> {
+// the last who isn't.
+fn across_the_cut(full: Comparison) -> List<Decision> {
+  proved require team.is_ordered_cut(full.by_ranks.places, full.by_ranks.verdicts)
+  claim every own in result { is_explained(own, full) }
+  claim every own in result { is_pair(full.by_ranks, own.ahead, own.behind) }
+  claim covers_the_cut(result, full.by_ranks)
+
   selected = full.by_ranks.students_who_are(:selected)
   tied = full.by_ranks.students_who_are(:unresolved)
   out = full.by_ranks.students_who_are(:out)
 
   var found = List<Decision>()
   if (tied.first() else out.first()) is some(rival) {
-    for student in reverse selected { found.push(decision(full, student, rival)) }
+    prove is_best_passed_over(full.by_ranks, rival)
+    for at, student in reverse selected {
+      invariant every own in found {
+        is_explained(own, full) and is_pair(full.by_ranks, own.ahead, own.behind)
+      }
+
+      invariant every done in at..selected.size {
+        any own in found { own.ahead == selected[done] and own.behind == rival }
+      }
+
+      found.push(decision(full, student, rival))
+    }
   }
 
+  spec earlier = found
   if (tied.last() else selected.last()) is some(rival) {
+    prove is_last_still_in(full.by_ranks, rival)
     for at, student in out {
+      invariant earlier.is_prefix_of(found)
+      invariant every own in found {
+        is_explained(own, full) and is_pair(full.by_ranks, own.ahead, own.behind)
+      }
+
+      invariant every done in 0..at {
+        any own in found { own.behind == out[done] }
+      }
+
       is_paired_already = at == 0 and tied.is_empty()
       if not is_paired_already { found.push(decision(full, rival, student)) }
     }
   }
 
+  found
+}
+
+// The closest pair comes first.
+pub fn decisions(full: Comparison) -> List<Decision> {
+  proved require team.is_ordered_cut(full.by_ranks.places, full.by_ranks.verdicts)
+  claim every own in result {
+    is_explained(own, full) and is_pair(full.by_ranks, own.ahead, own.behind)
+  }
+
+  claim covers_the_cut(result, full.by_ranks)
+  claim every later in 0..result.size {
+    every earlier in 0..later { not is_closer(result[later], result[earlier]) }
+  }
+
+  var found = across_the_cut(full)
   found.sort_with((a, b) => a.is_closer_than(b))
   found
 }
 
 pub fn Decision.is_reversed_in(self, rerun: Comparison) -> Bool {
+  claim if rules.is_in_order(rerun.merits, rerun.by_ranks.places) {
+    result
+      == (merit_of(rerun, @ahead) is some(was_better)
+        and merit_of(rerun, @behind) is some(was_worse)
+        and rules.beats(was_worse, was_better))
+  }
+
   places = rerun.by_ranks.places
   places[@ahead] is some(ahead) and places[@behind] is some(behind) and behind < ahead
 }

@@ -162,6 +162,8 @@ fn gap_cell(gap: Fraction) -> Text {
 }
 
 fn closest_decisions(camp: Camp, findings: Review, count: Int) -> Text {
+  proved require team.is_ordered_cut(findings.full.by_ranks.places, findings.full.by_ranks.verdicts)
+
   var lines = ""
   tied = names_with(:unresolved, camp, findings.full.by_ranks)
   if not tied.is_empty() {
@@ -191,6 +193,8 @@ fn closest_decisions(camp: Camp, findings: Review, count: Int) -> Text {
 }
 
 pub fn write(camp: Camp, size: TeamSize, findings: Review, decision_count: Int) -> Text {
+  proved require review.is_review_of(findings, camp, size)
+
   full = findings.full
   [
     section("Team of {size} by tied ranks", team_lines(camp, full.by_ranks, size)),

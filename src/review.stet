@@ -93,6 +93,8 @@ spec fn is_comparison_of(made: Comparison, tests: [Test], student_count: Int, si
     and treats_alike(made, tests)
     and rewards_better_totals(made.by_ranks.places, tests)
     and leaves_ties(made)
+    and team.is_ordered_cut(made.by_ranks.places, made.by_ranks.verdicts)
+    and team.is_ordered_cut(made.by_scaling.places, made.by_scaling.verdicts)
     and is_within(made.by_ranks, size)
     and is_within(made.by_scaling, size)
 }
@@ -187,7 +189,7 @@ pub fn Selection.students_who_are(self, verdict: Verdict) -> List<Size> {
   team.in_order(@places).filter(student => @verdicts[student] == verdict)
 }
 
-spec fn is_marked(made: Selection, student: Int, verdict: Verdict) -> Bool {
+pub spec fn is_marked(made: Selection, student: Int, verdict: Verdict) -> Bool {
   made.verdicts.get(student) == verdict
 }
 

@@ -77,7 +77,7 @@ pub spec fn describes(expected: Tally?, found: Merit?) -> Bool {
     and is_over(merit.mark_per_problem, record.marks, record.problems)
 }
 
-spec fn is_more(a: Fraction, b: Fraction) -> Bool {
+pub spec fn is_more(a: Fraction, b: Fraction) -> Bool {
   a.numerator * b.denominator > b.numerator * a.denominator
 }
 

@@ -36,6 +36,20 @@ pub spec fn is_cut(places: [Int?], size: Int, verdicts: [Verdict]) -> Bool {
   }
 }
 
+// The selected stand above the unresolved, and both stand above those who are out.
+pub spec fn is_ordered_cut(places: [Int?], verdicts: [Verdict]) -> Bool {
+  verdicts.size == places.size
+    and (every student, own in places { (verdicts[student] == :unranked) == (own is none) })
+    and every a in 0..places.size {
+      every b in 0..places.size {
+        if places[a] is some(higher) and places[b] is some(lower) and higher <= lower {
+          verdicts[a] == verdicts[b]
+            or (higher < lower and (verdicts[a] == :selected or verdicts[b] == :out))
+        }
+      }
+    }
+}
+
 fn verdict(own: Int?, places: [Int?], size: TeamSize) -> Verdict {
   place = own else return :unranked
   ahead = places.count(other => other is some(rival) and rival < place)
@@ -46,6 +60,7 @@ fn verdict(own: Int?, places: [Int?], size: TeamSize) -> Verdict {
 // A lower place is better, and a student with no score has none.
 pub fn select(places: [Int?], size: TeamSize) -> List<Verdict> {
   claim is_cut(places, size, result)
+  claim is_ordered_cut(places, result)
 
   // Nothing but a place tells students apart.
   claim every a in 0..places.size {
