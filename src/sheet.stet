@@ -59,7 +59,29 @@ fn says_excused(cell: Str) -> Bool { cell.equals_no_case_ascii("excused") }
 
 fn read_mark(cell: Str) -> Mark? { Mark.of(try cell.parse_digits(10)) }
 
+spec fn is_excuse(cell: [u8]) -> Bool { cell.equals_no_case_ascii("excused") }
+
+// An absence needs the word in one of the test's cells, and nothing else in the others. A mark
+// needs a cell that has only its digits.
+spec fn is_written(paper: Paper, cells: [Text], positions: [Size]) -> Bool {
+  (every at in positions { at < cells.size }) and match paper {
+    :excused => (any at in positions { is_excuse(cells[at]) })
+      and every at in positions { is_excuse(cells[at]) or cells[at].size == 0 }
+    :marked(marks) => marks.size == positions.size and every problem, at in positions {
+      cells[at].parse_digits(10) is some(number) and number == marks[problem]
+    }
+  }
+}
+
+spec fn is_row_of(row: Row, cells: [Text], tests: [Columns]) -> Bool {
+  cells.get(0) == row.student
+    and row.papers.size == tests.size
+    and every at, test in tests { is_written(row.papers[at], cells, test.positions) }
+}
+
 fn read_paper(cells: [Text], columns: Columns, header: [Text], line: Int) -> Paper {
+  claim if succeeds { is_written(result, cells, columns.positions) }
+
   if columns.positions.any(at => says_excused(cells[at])) {
     if columns.positions.all(at => says_excused(cells[at]) or cells[at].is_empty()) {
       return :excused
@@ -79,6 +101,8 @@ fn read_paper(cells: [Text], columns: Columns, header: [Text], line: Int) -> Pap
 }
 
 fn read_row(cells: [Text], tests: [Columns], header: [Text], line: Int) -> Row {
+  claim if succeeds { is_row_of(result, cells, tests) }
+
   if cells.size != header.size {
     message = "the header has {header.size} cells, but this row has {cells.size}"
     fail Invalid { line, message }
@@ -101,7 +125,62 @@ fn next_cells(edit reader: csv.Reader) -> List<Text>? {
   }
 }
 
+// The student at this position has the row's name, and the row's paper on each test.
+spec fn holds_row(marks: Sheet, student: Int, row: Row) -> Bool {
+  marks.students.get(student) == row.student and every at, test in marks.tests {
+    test.papers.get(student) is some(paper) and row.papers.get(at) == paper
+  }
+}
+
+spec fn has_tests(marks: Sheet, columns: [Columns]) -> Bool {
+  marks.tests.size == columns.size and every at, test in marks.tests {
+    test.name == columns[at].test
+      and test.problem_count == columns[at].positions.size
+      and test.papers.size == marks.students.size
+  }
+}
+
+// Sorts the students by name, and gathers their papers by test.
+fn arrange(take rows: List<Row>, columns: [Columns]) -> Sheet {
+  claim has_tests(result, columns) and result.students.size == old rows.size
+  claim every student in 0..result.students.size {
+    any row in old rows { holds_row(result, student, row) }
+  }
+
+  claim every row in old rows {
+    any student in 0..result.students.size { holds_row(result, student, row) }
+  }
+
+  rows.sort_by(row => unicode.name_key(row.student))
+
+  var tests = List<Test>()
+  for at, test in columns {
+    papers = rows.map(row => row.papers[at])
+    tests.push(Test { name: test.test, problem_count: test.positions.size, papers })
+  }
+
+  marks = Sheet { students: rows.map(row => row.student), tests }
+  prove every student, row in rows { holds_row(marks, student, row) }
+  marks
+}
+
 pub fn parse(text: Str) -> Sheet {
+  // Each student's papers were read from one row, which has their name.
+  claim if succeeds {
+    every student in 0..result.students.size {
+      any read_row(_, _, _, _) returned row { holds_row(result, student, row) }
+    }
+  }
+
+  // No row that was read is lost.
+  claim if succeeds {
+    every read_row(_, _, _, _) returned row {
+      any student in 0..result.students.size { holds_row(result, student, row) }
+    }
+  }
+
+  claim if succeeds { read_row never failed }
+
   var reader = csv.reader(text, ',')
   header = next_cells(edit reader) else fail Invalid { line: 1, message: "the sheet is empty" }
   header_line = reader.line
@@ -109,6 +188,12 @@ pub fn parse(text: Str) -> Sheet {
 
   var rows = List<Row>(), names = Set<Text>()
   while next_cells(edit reader) is some(cells) {
+    invariant every kept in rows {
+      any read_row(_, _, _, _) returned row { row == kept }
+    }
+
+    invariant every read_row(_, _, _, _) returned row { rows.has(row) }
+
     row = read_row(cells, columns, header, reader.line)
     if not names.add(unicode.name_key(row.student)) {
       fail Invalid { line: reader.line, message: "{row.student} already has a row" }
@@ -121,13 +206,5 @@ pub fn parse(text: Str) -> Sheet {
     fail Invalid { line: header_line, message: "no students follow the header" }
   }
 
-  rows.sort_by(row => unicode.name_key(row.student))
-
-  var tests = List<Test>()
-  for at, test in columns {
-    papers = rows.map(row => row.papers[at])
-    tests.push(Test { name: test.test, problem_count: test.positions.size, papers })
-  }
-
-  Sheet { students: rows.map(row => row.student), tests }
+  arrange(rows, columns)
 }
