@@ -26,6 +26,18 @@ fn report_error(exit_code: u8, message: Str) -> u8 {
 fn read_input(file: cli.FileOrDash) -> List<u8> { io.reader_or_stdin(file.path()).read_all() }
 
 fn main() -> u8 {
+  // The report is about the sheet that was read, and the team size that was asked for.
+  claim before report.write(camp, size, findings, _) {
+    review.is_review_of(findings, camp, size)
+      and (any sheet.parse(_) returned marks { older.is_totaled(marks, camp) })
+      and any cli.read<Options>(_, _, _, _, _) returned options { options.team == size }
+  }
+
+  // An exit code of 0 means that just that report was printed, and all of it.
+  claim if result == 0 {
+    every report.write(_, _, _, _) returned output { io.printed() == output.bytes }
+  }
+
   options = cli.read<Options>("standings") catch e { return cli.report(e) }
   input = read_input(options.sheet) catch e { return report_error(2, "{e}") }
   text = input.utf8() else return report_error(1, "the sheet isn't UTF-8 text")
