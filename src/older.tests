@@ -22,6 +22,12 @@ test "Python scales by the top score, and leaves absences out" {
   ]
 }
 
+test "Python separates scores that are too close for the report, or a float, to tell apart" {
+  // Each dropped one mark. b dropped it where the top score was higher, so it cost a little less.
+  found = standings(camp_of(["a 3999999999 4000000001", "b 4000000000 4000000000"]))
+  expect found == [at(2, 10_000), at(1, 10_000)]
+}
+
 // Stands in for a Python module that someone has changed.
 type FakePython { totals: List<Total> = [], standings: List<Standing?> = [] }
 

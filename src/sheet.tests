@@ -60,6 +60,15 @@ test "a bad row is refused, with its line" {
     == "2: the student's name is blank or has a control character"
 }
 
+test "case and surrounding spaces are ignored beyond ASCII too" {
+  expect refusal("student,A:1\nÉlodie,1\nélodie,2") == "3: élodie already has a row"
+  expect refusal("student,Été:É,été:é") == "1: there are two columns for été:é"
+  expect parse("student,Été:1,été\u{a0}:2\n\u{a0}Al\u{a0},7\u{a0},\u{a0}3") == Sheet {
+    students: ["Al"],
+    tests: [Test { name: "Été", problem_count: 2, papers: [:marked([7, 3])] }],
+  }
+}
+
 test "a damaged sheet is read or refused, without a panic" (position: u8, new_byte: u8?) {
   var input = copy "student,A:1,A:2,B:1\n\"Li, Wei\",7,0,3\nBo,excused,,1\n".bytes
   index = Int(position) % input.size
