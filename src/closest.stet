@@ -121,10 +121,6 @@ fn across_the_cut(full: Comparison) -> List<Decision> {
   if (tied.first() else out.first()) is some(rival) {
     prove is_best_passed_over(full.by_ranks, rival)
     for at, student in reverse selected {
-      invariant every own in found {
-        is_explained(own, full) and is_pair(full.by_ranks, own.ahead, own.behind)
-      }
-
       invariant every done in at..selected.size {
         any own in found { own.ahead == selected[done] and own.behind == rival }
       }

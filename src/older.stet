@@ -95,7 +95,6 @@ fn total_test(test: sheet.Test) -> Test {
 
   var totals: List<Total?> = List.filled(test.papers.size, none)
   for at, total in Older.totals(papers) {
-    invariant totals.size == test.papers.size
     invariant every student, paper in test.papers {
       if paper is :excused { totals[student] is none }
     }

@@ -126,6 +126,7 @@ pub proof fn absence_is_left_out(camp: Camp, missed: Size, student: Size) {
     held[student] == never_held[student]
   }
 
+  // Both merits are made from a tally, and a missed test adds nothing to that.
   tally_skips(camp.tests, missed, student)
 }
 
