@@ -25,7 +25,7 @@ The report begins like this, and [examples/report.txt](examples/report.txt) has 
     Emil     out       no      -        Final                 -
     Dalia    out       no      matters  -                     Geometry
 
-`--team N` is the team's size (6 by default), and `--closest N` is how many close decisions to list (5). A sheet named `-` is read from standard input. The exit code is 0 for a report, even one with an unresolved tie, 1 for a mistake in the sheet, 2 for a bad option or an unreadable file, and 3 if the report couldn't be written.
+`--team N` is the team's size (6 by default), and `--closest N` is how many close decisions to list (5). A sheet named `-` is read from standard input. The exit code is 0 for a report, even one with an unresolved tie, 1 for a mistake in the sheet, 2 for a bad option or an unreadable file, 3 if the report couldn't be written, and 101 if the Python module breaks one of the rules that are checked on every run (below).
 
 A hundred students and 12 tests take about 0.1 s. The time grows with the square of each, so 5,000 students take about 15 s.
 
@@ -49,23 +49,47 @@ Every report ends with these, so that they're published with the standings.
 Scores are compared as exact fractions, and are only rounded for printing.
 
 ## What's proved
-These hold for the selection by tied ranks, with all the tests or with one left out, given the totals that Python returns. src/rules.stet states the rules for the proofs.
+The proofs cover the runs that finish, and rely on the checks of Python's answers in the next section. They start from the cells of each row, and stop at the values that the report is laid out from. src/rules.stet states the published rules for them.
 
-- Scores, tiebreaks and the order of places follow the rules above.
+**From the sheet to the totals**
+- A mark comes only from a cell of digits, and is that number. An absence comes only from a test whose cells say `excused` at least once, and are otherwise blank.
+- Each row's papers stay with its student when the rows are sorted, and no row that was read is lost.
+- An excused paper becomes a missing total for that same student, and any other paper becomes the sum of its marks.
+
+**By tied ranks,** with all the tests or with one left out
+- Ranks, scores, tiebreaks and places follow the rules above.
 - Students with identical totals and absences get the same score, place and verdict.
 - An excused absence leaves a student's score and tiebreaks just as if that test had never been held.
 - Nobody stands below a student who sat the same tests and never outscored them.
 - Students who are still tied after both tiebreaks get the same verdict.
 
-These hold for both formulas, whatever places Python returns.
-
+**By both formulas**
+- The full selection is made from every test, and there's one repeat for each test, which lacks just that one. The older formula's places are Python's answer for those same tests.
 - The team is never too large, and nobody is selected unless all who stand higher are.
 - Students who share a place are all selected if they all fit, and are all unresolved if there's room for only some.
-- A place is called secure exactly when the student is selected in every selection that was made.
+- A place depends on a test, or on the formula, exactly when changing that gains or loses the student a place, or a share in the tie for one.
+- A place is secure exactly when the student is selected in every selection. A student is picked for the table of what each place depends on exactly when they're selected or unresolved in at least one.
+
+**The closest decisions**
+- Each pairs a selected student with the best who wasn't selected, or a student who is out with the last who isn't. Nobody who could be paired in that way is left out before `--closest` cuts the list.
+- The student who is said to be ahead does stand higher, the gap is the difference between their scores, and the criterion is the first on which they differ.
+- No decision comes after one that's less close.
+- A repeat reverses a decision exactly when both students still have a score, and the other one is then ahead.
+
+**The command** makes the report from the sheet that it parsed and the team size that was asked for. If it then exits with 0, it has printed all of that report and nothing else.
+
+## What's checked on every run
+Nothing is proved about the Python. If one of these checks fails, the command stops with exit code 101 and prints no report.
+
+- Each total is the sum of that paper's marks.
+- By the older formula, students with identical totals and absences have the same score and place.
+- A student has an older score exactly if they sat a test. It's from 0 to 100%, and its place is at least 1.
+- An excused student's older score, to the two decimals that are printed, is the same as in the repeat without that test.
 
 ## What's only tested
-- Reading the sheet, which includes refusing blank and mistyped cells.
-- All of the Python: the totals, and the older formula's scores and places, including its handling of absences and identical marks. Each call is checked as it runs for the number of answers and their ranges.
-- That each test is left out once, which tests and formula a place is said to depend on, the closest decisions, and the printed report.
+- Splitting the sheet into rows and cells, trimming them, grouping the columns into tests, and refusing repeated names. Also that a valid sheet is accepted, and gets a report.
+- That the older formula's scores are the right ones, and that its places follow them. So under that formula, it's only tested that nobody stands below a student who never outscored them.
+- The report's text: putting each name and value in the right line and column, rounding, and collecting the tests under "Reversed without".
+- That no closest decision is listed twice, and the order of tied students and of equally close decisions.
 
-Both selections, their repeats and what each place depends on are compared with a plain model on generated camps.
+A plain model, in src/model.tests and src/model_report.tests, shares no logic with the program. Both selections, their repeats, the closest decisions and every line of the report before its closing rules are compared with it on thousands of drawn camps. Those have up to nine students, and up to five tests of up to three problems. test/large.py runs the built program on 2,000 students.
