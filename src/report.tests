@@ -101,6 +101,22 @@ test "the closest decisions are listed, up to the number that was asked for" {
     == ["Still tied after both tiebreaks: Al, Bo", "No student was chosen over another."]
 }
 
+// Bo and Cy stay tied after both tiebreaks, and each beat Al on a different test.
+const mirrored: [Str] = ["Al 3 3", "Bo 4 1", "Cy 1 4", "Di 2 2"]
+
+test "a close decision is listed against each of the students who tie" {
+  expect section_of("Closest", mirrored, 2)[1..4] == [
+    "Ahead  Behind  Gap %  Decided by  Reversed without",
+    "Al     Bo      12.50  score       T2",
+    "Al     Cy      12.50  score       T1",
+  ]
+}
+
+test "the report says so if it leaves out decisions that are just as close" {
+  expect section_of("Closest", mirrored, 2).last()
+    == "Not listed: 2 more decisions just as close as the last. --closest 4 lists them."
+}
+
 test "a tiny gap doesn't look like a tie" {
   expect gap_cell(Fraction { numerator: 1, denominator: 30_000 }) == "<0.01"
 }
