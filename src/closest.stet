@@ -105,6 +105,15 @@ spec fn covers_the_cut(found: [Decision], made: Selection) -> Bool {
   }
 }
 
+// It holds for each of the students who tie for a side, so that no name picks one of them.
+spec fn has_every_pair(found: [Decision], made: Selection) -> Bool {
+  every a in 0..made.places.size {
+    every b in 0..made.places.size {
+      not is_pair(made, a, b) or any own in found { own.ahead == a and own.behind == b }
+    }
+  }
+}
+
 // Pairs each selected student with the best who wasn't selected, and each student who is out with
 // the last who isn't.
 fn across_the_cut(full: Comparison) -> List<Decision> {
@@ -112,6 +121,7 @@ fn across_the_cut(full: Comparison) -> List<Decision> {
   claim every own in result { is_explained(own, full) }
   claim every own in result { is_pair(full.by_ranks, own.ahead, own.behind) }
   claim covers_the_cut(result, full.by_ranks)
+  claim has_every_pair(result, full.by_ranks)
 
   selected = full.by_ranks.students_who_are(:selected)
   tied = full.by_ranks.students_who_are(:unresolved)
@@ -158,6 +168,7 @@ pub fn decisions(full: Comparison) -> List<Decision> {
   }
 
   claim covers_the_cut(result, full.by_ranks)
+  claim has_every_pair(result, full.by_ranks)
   claim every later in 0..result.size {
     every earlier in 0..later { not is_closer(result[later], result[earlier]) }
   }

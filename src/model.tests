@@ -167,26 +167,28 @@ fn decision(camp: Drawn, ahead: Int, behind: Int) -> Decision {
 }
 
 // Tries every pair of students. Of two decisions that are just as close, one about a selected
-// student comes first, and then the one whose students are nearer in the standings.
+// student comes first, and then the one whose students are listed nearer the cut.
 pub fn decisions(camp: Drawn, ranked: Selection) -> List<Decision> {
   verdicts = ranked.verdicts
   order = best_first(ranked).filter(student => verdicts[student] != :unranked)
-  best_not_selected = order.find_where(student => verdicts[student] != :selected)
-  last_not_out = order.find_last_where(student => verdicts[student] != :out)
+  places = order.map(student => ranked.places[student] else panic("they have a score"))
+  best_not_selected =
+    order.find_where(student => verdicts[student] != :selected).map(at => places[at])
+  last_not_out = order.find_last_where(student => verdicts[student] != :out).map(at => places[at])
 
-  var found = List<(Decision, Bool, Int)>()
+  var found = List<(Decision, Bool, Int, Int)>()
   for high, ahead in order {
     for low, behind in order {
-      is_about_selected = verdicts[ahead] == :selected and low == best_not_selected
-      is_about_out = verdicts[behind] == :out and high == last_not_out
+      is_about_selected = verdicts[ahead] == :selected and places[low] == best_not_selected
+      is_about_out = verdicts[behind] == :out and places[high] == last_not_out
       if is_about_selected or is_about_out {
-        found.push((decision(camp, ahead, behind), is_about_selected, low - high))
+        found.push((decision(camp, ahead, behind), is_about_selected, high, low))
       }
     }
   }
 
-  found.sort_by(((own, is_about_selected, distance)) => {
-    (own.gap.value(), -own.tiebreak, not is_about_selected, distance)
+  found.sort_by(((own, is_about_selected, high, low)) => {
+    (own.gap.value(), -own.tiebreak, not is_about_selected, -high, low)
   })
 
   found.map(entry => entry.0)

@@ -150,6 +150,15 @@ fn closest(camp: Drawn, ranked: Selection, count: Int) -> List<Text> {
     ]))
   }
 
+  closeness = decisions.map(own => (own.gap.value(), own.tiebreak))
+  if closeness.size > count and closeness[count] == closeness[count - 1] {
+    more = closeness[count..].count(own => own == closeness[count])
+    noun = if more == 1 { "decision" } else { "decisions" }
+    lines.push(
+      "Not listed: {more} more {noun} just as close as the last. --closest {count + more} lists them."
+    )
+  }
+
   lines
 }
 

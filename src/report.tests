@@ -135,7 +135,7 @@ test "every line of the report matches the model on two thousand camps" {
   // The camps have to reach the rarer lines too.
   for words in [
     "UNRESOLVED", "Selected: nobody", "Unfilled", "Excused from", "matters", "tiebreak 1",
-    "tiebreak 2",
+    "tiebreak 2", "Not listed",
   ] {
     expect reports.count(printed => printed.contains(words)) >= 10
   }
