@@ -27,7 +27,7 @@ The report begins like this, and [examples/report.txt](examples/report.txt) has 
 
 `--team N` is the team's size (6 by default), and `--closest N` is how many close decisions to list (5). A sheet named `-` is read from standard input. The exit code is 0 for a report, even one with an unresolved tie, 1 for a mistake in the sheet, 2 for a bad option or an unreadable file, 3 if the report couldn't be written, and 101 if the Python module breaks one of the rules that are checked on every run (below).
 
-A hundred students and 12 tests take about 0.1 s. The time grows with the square of each, so 5,000 students take about 15 s.
+A hundred students and 12 tests take about 0.1 s. The time grows with the square of each, so 5,000 students take about 15 s. Memory stays near 20 MB unless hundreds tie at the cut: 5,000 students in just two ties take 500 MB.
 
 ## The sheet
 It's a CSV file in UTF-8, with a row for each student, and a column headed `TEST:PROBLEM` for each problem.
@@ -71,7 +71,7 @@ The proofs cover the runs that finish, and rely on the checks of Python's answer
 - A place is secure exactly when the student is selected in every selection. A student is picked for the table of what each place depends on exactly when they're selected or unresolved in at least one.
 
 **The closest decisions**
-- Each pairs a selected student with the best who wasn't selected, or a student who is out with the last who isn't. Nobody who could be paired in that way is left out before `--closest` cuts the list.
+- Each pairs a selected student with the best who wasn't selected, or a student who is out with the last who isn't. Every such pair is found before `--closest` cuts the list, so if several students tie for one side, each of them is paired.
 - The student who is said to be ahead does stand higher, the gap is the difference between their scores, and the criterion is the first on which they differ.
 - No decision comes after one that's less close.
 - A repeat reverses a decision exactly when both students still have a score, and the other one is then ahead.
@@ -89,7 +89,7 @@ Nothing is proved about the Python. If one of these checks fails, the command st
 ## What's only tested
 - Splitting the sheet into rows and cells, trimming them, grouping the columns into tests, and refusing repeated names. Also that a valid sheet is accepted, and gets a report.
 - That the older formula's scores are the right ones, and that its places follow them. So under that formula, it's only tested that nobody stands below a student who never outscored them.
-- The report's text: putting each name and value in the right line and column, rounding, and collecting the tests under "Reversed without".
+- The report's text: putting each name and value in the right line and column, rounding, collecting the tests under "Reversed without", and counting the decisions that aren't listed.
 - That no closest decision is listed twice, and the order of tied students and of equally close decisions.
 
 A plain model, in src/model.tests and src/model_report.tests, shares no logic with the program. Both selections, their repeats, the closest decisions and every line of the report before its closing rules are compared with it on thousands of drawn camps. Those have up to nine students, and up to five tests of up to three problems. test/large.py runs the built program on 2,000 students.

@@ -54,7 +54,7 @@ spec fn is_closer(a: Decision, b: Decision) -> Bool {
 }
 
 // Of two equal gaps, the one that needed a later tiebreak is closer.
-fn Decision.is_closer_than(self, other: Decision) -> Bool {
+pub fn Decision.is_closer_than(self, other: Decision) -> Bool {
   claim result == is_closer(self, other)
 
   if @gap.equals(other.gap) { return Int(@decided_by) > Int(other.decided_by) }
@@ -114,8 +114,35 @@ spec fn has_every_pair(found: [Decision], made: Selection) -> Bool {
   }
 }
 
+// Lists a student and all who tie with them.
+fn sharing_place(made: Selection, student: Size?) -> List<Size> {
+  claim every other in result { other < made.places.size }
+  claim every other in 0..made.places.size {
+    result.has(other) == (student is some(own) and made.places.get(own) == made.places.get(other))
+  }
+
+  own = student else return []
+  everyone: List<Size> = List.filled_by(made.places.size, other => other)
+  everyone.filter(other => made.places[other] == made.places[own])
+}
+
+// Both lists are best first. The pairs start with the students who are nearest the cut.
+fn pair_up(full: Comparison, higher: [Size], lower: [Size]) -> List<Decision> {
+  claim every own in result {
+    is_explained(own, full) and higher.has(own.ahead) and lower.has(own.behind)
+  }
+
+  claim every ahead in higher {
+    every behind in lower {
+      any own in result { own.ahead == ahead and own.behind == behind }
+    }
+  }
+
+  higher.reversed().flat_map(ahead => lower.map(behind => decision(full, ahead, behind)))
+}
+
 // Pairs each selected student with the best who wasn't selected, and each student who is out with
-// the last who isn't.
+// the last who isn't. If several tie for either, each of them is paired.
 fn across_the_cut(full: Comparison) -> List<Decision> {
   proved require team.is_ordered_cut(full.by_ranks.places, full.by_ranks.verdicts)
   claim every own in result { is_explained(own, full) }
@@ -123,37 +150,42 @@ fn across_the_cut(full: Comparison) -> List<Decision> {
   claim covers_the_cut(result, full.by_ranks)
   claim has_every_pair(result, full.by_ranks)
 
-  selected = full.by_ranks.students_who_are(:selected)
-  tied = full.by_ranks.students_who_are(:unresolved)
-  out = full.by_ranks.students_who_are(:out)
+  made = full.by_ranks
+  selected = made.students_who_are(:selected)
+  tied = made.students_who_are(:unresolved)
+  out = made.students_who_are(:out)
+  best_passed_over = sharing_place(made, tied.first() else out.first())
+  last_still_in = sharing_place(made, tied.last() else selected.last())
+  prove every student in 0..made.places.size {
+    best_passed_over.has(student) == is_best_passed_over(made, student)
+  }
 
-  var found = List<Decision>()
-  if (tied.first() else out.first()) is some(rival) {
-    prove is_best_passed_over(full.by_ranks, rival)
-    for at, student in reverse selected {
-      invariant every done in at..selected.size {
-        any own in found { own.ahead == selected[done] and own.behind == rival }
+  prove every student in 0..made.places.size {
+    last_still_in.has(student) == is_last_still_in(made, student)
+  }
+
+  // If nobody is unresolved, the best who are out already meet every selected student.
+  others_out = out.filter(student => not best_passed_over.has(student))
+  found = pair_up(full, selected, best_passed_over) + pair_up(full, last_still_in, others_out)
+  prove every a in 0..made.places.size {
+    every b in 0..made.places.size {
+      if is_pair(made, a, b) {
+        (selected.has(a) and best_passed_over.has(b))
+          or (last_still_in.has(a) and others_out.has(b))
       }
-
-      found.push(decision(full, student, rival))
     }
   }
 
-  spec earlier = found
-  if (tied.last() else selected.last()) is some(rival) {
-    prove is_last_still_in(full.by_ranks, rival)
-    for at, student in out {
-      invariant earlier.is_prefix_of(found)
-      invariant every own in found {
-        is_explained(own, full) and is_pair(full.by_ranks, own.ahead, own.behind)
-      }
+  prove has_every_pair(found, made)
+  prove if (tied.first() else out.first()) is some(rival) {
+    every a in 0..made.places.size {
+      if is_marked(made, a, :selected) { is_pair(made, a, rival) }
+    }
+  }
 
-      invariant every done in 0..at {
-        any own in found { own.behind == out[done] }
-      }
-
-      is_paired_already = at == 0 and tied.is_empty()
-      if not is_paired_already { found.push(decision(full, rival, student)) }
+  prove if (tied.last() else selected.last()) is some(rival) {
+    every b in 0..made.places.size {
+      if is_marked(made, b, :out) { is_pair(made, rival, b) }
     }
   }
 

@@ -24,7 +24,8 @@ test "a later tiebreak is a closer decision" {
 }
 
 test "students on each side of an unresolved tie are compared with it" {
-  expect pairs(["a 9", "b 5", "c 5", "d 1"], 2) == ["a>b 37.50 score", "c>d 37.50 score"]
+  expect pairs(["a 9", "b 5", "c 5", "d 1"], 2)
+    == ["a>b 37.50 score", "a>c 37.50 score", "c>d 37.50 score", "b>d 37.50 score"]
 }
 
 test "there's nothing to list if everyone gets the same verdict" {

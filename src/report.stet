@@ -1,7 +1,7 @@
 // Writes the report that the coaches read.
 import unicode { Align }
 import ./camp { Camp, Test }
-import ./closest
+import ./closest { Decision }
 import ./fraction { Fraction }
 import ./ranks
 import ./review { Comparison, Review, Selection }
@@ -161,6 +161,16 @@ fn gap_cell(gap: Fraction) -> Text {
   if gap.numerator > 0 and percent == "0.00" { "<0.01" } else { percent }
 }
 
+// Only their order separates decisions that are just as close, so a cut among them is pointed out.
+fn not_listed(decisions: [Decision], count: Int) -> Text {
+  if decisions.size <= count { return "" }
+  last = decisions[count - 1]
+  more = decisions[count..].count(decision => not last.is_closer_than(decision))
+  if more == 0 { return "" }
+  left = more.with_noun("more decision", "more decisions")
+  "Not listed: {left} just as close as the last. --closest {count + more} lists them.\n"
+}
+
 fn closest_decisions(camp: Camp, findings: Review, count: Int) -> Text {
   proved require team.is_ordered_cut(findings.full.by_ranks.places, findings.full.by_ranks.verdicts)
 
@@ -189,7 +199,7 @@ fn closest_decisions(camp: Camp, findings: Review, count: Int) -> Text {
     ])
   }
 
-  lines + unicode.format_table(rows, [:left, :left, :right])
+  lines + unicode.format_table(rows, [:left, :left, :right]) + not_listed(decisions, count)
 }
 
 pub fn write(camp: Camp, size: TeamSize, findings: Review, decision_count: Int) -> Text {
