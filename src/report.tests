@@ -117,6 +117,11 @@ test "the report says so if it leaves out decisions that are just as close" {
     == "Not listed: 2 more decisions just as close as the last. --closest 4 lists them."
 }
 
+test "a lead that rests on a student's only paper is reversed without that test" {
+  expect section_of("Closest", ["Al 9 -", "Bo 5 5", "Cy 1 -"], 1)[1..]
+    == ["Al     Bo      33.33  score       T1", "Al     Cy      66.67  score       -"]
+}
+
 test "a tiny gap doesn't look like a tie" {
   expect gap_cell(Fraction { numerator: 1, denominator: 30_000 }) == "<0.01"
 }
