@@ -210,7 +210,20 @@ pub fn decisions(full: Comparison) -> List<Decision> {
   found
 }
 
+// The first student has a team place, or a share in the tie for one, that the second lacks.
+spec fn fares_better(made: Selection, a: Int, b: Int) -> Bool {
+  (is_marked(made, a, :selected) and not is_marked(made, b, :selected))
+    or (is_still_in(made, a) and not is_still_in(made, b))
+}
+
 pub fn Decision.is_reversed_in(self, rerun: Comparison) -> Bool {
+  // A repeat that prefers the other student for the team always counts, and one that still prefers
+  // the same student never does.
+  claim if team.is_ordered_cut(rerun.by_ranks.places, rerun.by_ranks.verdicts) {
+    (result or not fares_better(rerun.by_ranks, @behind, @ahead))
+      and not (result and fares_better(rerun.by_ranks, @ahead, @behind))
+  }
+
   claim if rules.is_in_order(rerun.merits, rerun.by_ranks.places) {
     result
       == (merit_of(rerun, @ahead) is some(was_better)
