@@ -27,4 +27,4 @@ SPEC.md is a brief, so these were decided here. The coaches should confirm them 
 - Leaving out a student's only test leaves them with no score. That changes their team place unless they were out already. So with just one test, no place is secure.
 - The closest decisions pair each selected student with the best who wasn't selected, and each student who is out with the last who isn't. They're ordered by the gap in score, and then a later tiebreak counts as closer.
 - Of two decisions that are just as close, one about a selected student comes first, and then the one whose students are listed nearer the cut. If `--closest` cuts the list among such decisions, the report says how many more there are.
-- A decision is "reversed without" a test only if the other student is then ahead. It isn't if they then tie, or if either has no score.
+- A decision is "reversed without" a test if the other student is then ahead, or is the only one of the two with a score. It isn't if they then tie.

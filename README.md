@@ -74,7 +74,7 @@ The proofs cover the runs that finish, and rely on the checks of Python's answer
 - Each pairs a selected student with the best who wasn't selected, or a student who is out with the last who isn't. Every such pair is found before `--closest` cuts the list, so if several students tie for one side, each of them is paired.
 - The student who is said to be ahead does stand higher, the gap is the difference between their scores, and the criterion is the first on which they differ.
 - No decision comes after one that's less close.
-- A repeat reverses a decision exactly when both students still have a score, and the other one is then ahead.
+- A repeat reverses a decision exactly when the other student is then ahead, or is the only one of the two with a score. That includes every repeat which gives them a place, or a share in the tie for one, that the first student doesn't get.
 
 **The command** makes the report from the sheet that it parsed and the team size that was asked for. If it then exits with 0, it has printed all of that report and nothing else.
 

@@ -216,6 +216,7 @@ spec fn fares_better(made: Selection, a: Int, b: Int) -> Bool {
     or (is_still_in(made, a) and not is_still_in(made, b))
 }
 
+// A student who is left with no score stands below one who has any.
 pub fn Decision.is_reversed_in(self, rerun: Comparison) -> Bool {
   // A repeat that prefers the other student for the team always counts, and one that still prefers
   // the same student never does.
@@ -226,11 +227,11 @@ pub fn Decision.is_reversed_in(self, rerun: Comparison) -> Bool {
 
   claim if rules.is_in_order(rerun.merits, rerun.by_ranks.places) {
     result
-      == (merit_of(rerun, @ahead) is some(was_better)
-        and merit_of(rerun, @behind) is some(was_worse)
-        and rules.beats(was_worse, was_better))
+      == (merit_of(rerun, @behind) is some(was_worse)
+        and if merit_of(rerun, @ahead) is some(was_better) { rules.beats(was_worse, was_better) })
   }
 
-  places = rerun.by_ranks.places
-  places[@ahead] is some(ahead) and places[@behind] is some(behind) and behind < ahead
+  behind = rerun.by_ranks.places[@behind] else return false
+  ahead = rerun.by_ranks.places[@ahead] else return true
+  behind < ahead
 }

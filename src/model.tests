@@ -157,9 +157,10 @@ fn decision(camp: Drawn, ahead: Int, behind: Int) -> Decision {
   var reversed_without = List<Size>()
   for left_out in 0..camp.problem_counts.size {
     others = camp.tests().filter(test => test != left_out)
-    first = record_by_ranks(camp, others, ahead) else continue
-    second = record_by_ranks(camp, others, behind) else continue
-    if second.keys > first.keys { reversed_without.push(left_out) }
+    nothing: Keys = (-1.0, 0.0, 0.0)
+    first = record_by_ranks(camp, others, ahead)?.keys else nothing
+    second = record_by_ranks(camp, others, behind)?.keys else nothing
+    if second > first { reversed_without.push(left_out) }
   }
 
   tiebreak = if gap.part > 0.0 { 0 } else if better.keys.1 > worse.keys.1 { 1 } else { 2 }
