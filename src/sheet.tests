@@ -69,6 +69,17 @@ test "case and surrounding spaces are ignored beyond ASCII too" {
   }
 }
 
+test "a heading with a no-break space doesn't split its test in two" {
+  expect parse("student,Day 1:1,Day\u{a0}1:2\nAna,7,3").tests
+    == [Test { name: "Day 1", problem_count: 2, papers: [:marked([7, 3])] }]
+}
+
+test "an invisible character doesn't give a student a second row, or a blank a name" {
+  expect refusal("student,A:1\nAna,7\nAna\u{200b},7") == "3: Ana\u{200b} already has a row"
+  expect refusal("student,A:1\n\u{200b},7")
+    == "2: the student's name is blank or has a control character"
+}
+
 test "a damaged sheet is read or refused, without a panic" (position: u8, new_byte: u8?) {
   var input = copy "student,A:1,A:2,B:1\n\"Li, Wei\",7,0,3\nBo,excused,,1\n".bytes
   index = Int(position) % input.size
