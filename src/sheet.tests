@@ -1,3 +1,4 @@
+import random
 import tasks
 
 fn refusal(text: Str) -> Text {
@@ -78,6 +79,59 @@ test "an invisible character doesn't give a student a second row, or a blank a n
   expect refusal("student,A:1\nAna,7\nAna\u{200b},7") == "3: Ana\u{200b} already has a row"
   expect refusal("student,A:1\n\u{200b},7")
     == "2: the student's name is blank or has a control character"
+}
+
+const spaces: [Str] = [" ", "  ", "\u{a0}", "\u{2009}", "\u{202f}", "\u{3000}", " \u{200b} "]
+
+const invisible: [Str] = [
+  "\u{ad}",
+  "\u{34f}",
+  "\u{200b}",
+  "\u{200c}",
+  "\u{200d}",
+  "\u{2060}",
+  "\u{3164}",
+  "\u{fe0f}",
+  "\u{feff}",
+]
+
+// Writes a name as it might be typed or pasted another time. A reader would see the same name.
+fn retyped(name: Str, edit rng: random.Rng) -> Text {
+  var text = ""
+  for c in unicode.nfd(" {name} ").chars {
+    if rng.below(4) == 0 { text.add(invisible[rng.below(invisible.size)]) }
+    if c == ' ' {
+      text.add(spaces[rng.below(spaces.size)])
+    } else {
+      text.push_char(if rng.below(2) == 0 { c } else { unicode.upper_char(c) })
+    }
+  }
+
+  text
+}
+
+// These all read differently, though some only just.
+const names: [Str] = ["Li Wei", "LiWei", "Li-Wei", "Zoë", "Zoe", "Day 1 1", "Day 11", "李 伟"]
+
+test "two names are the same exactly when they read the same" (seed: u32) {
+  var rng = random.new(seed)
+  for first in names {
+    for second in names {
+      a = retyped(first, edit rng)
+      b = retyped(second, edit rng)
+      is_same = first == second
+      expect refusal("student,A:1\n{a},1\n{b},2").ends_with("already has a row") == is_same
+      expect refusal("student,A:{a},A:{b}\nAl,1,2").contains("two columns") == is_same
+      expect parse("student,{a}:1,{b}:2\nAl,1,2").tests.size == if is_same { 1 } else { 2 }
+    }
+  }
+}
+
+test "a name that reads as a blank is refused" (seed: u32) {
+  var rng = random.new(seed)
+  blank = retyped("", edit rng)
+  expect refusal("student,A:1\n{blank},1").contains("name is blank")
+  expect refusal("student,{each("{blank}:1", "A:{blank}")}\nAl,1").contains("TEST:PROBLEM")
 }
 
 test "a damaged sheet is read or refused, without a panic" (position: u8, new_byte: u8?) {
