@@ -18,7 +18,7 @@ SPEC.md is a brief, so these were decided here. The coaches should confirm them 
 7. A blank or mistyped cell is never taken for a mark or for an absence.
 
 ## Other rules
-- Names of students, tests and problems are compared without regard to case or surrounding spaces. A repeated student or column is refused, and so is a name with a control character.
+- Names of students, tests and problems are compared without regard to case, invisible characters, surrounding spaces, or the kind and number of spaces between words. A repeated student or column is refused, and so is a name with a control character.
 - A test's columns needn't be side by side. Rows with only empty cells are skipped.
 - A mark is at most 4,294,967,295. Half marks are refused, so a camp that gives them doubles every mark.
 - The order of the rows changes nothing. Tied students are listed by name, which decides nothing.

@@ -21,12 +21,23 @@ pub data Invalid { line: Int, message: Text }
 data Columns { test: Text, positions: List<Size> }
 data Row { student: Text, papers: List<Paper> }
 
+// Names have the same key if they differ only in case, in spacing or in invisible characters, which
+// a pasted name often has.
+fn name_key(name: Str) -> Text {
+  var visible = ""
+  for c in name.chars {
+    if not unicode.is_default_ignorable(c) { visible.push_char(c) }
+  }
+
+  unicode.name_key(unicode.words(visible).join(" "))
+}
+
 fn is_name(name: Str) -> Bool {
-  not name.is_empty() and not name.chars.any(c => c.is_unsafe_to_print())
+  not name_key(name).is_empty() and not name.chars.any(c => c.is_unsafe_to_print())
 }
 
 fn read_header(cells: [Text], line: Int) -> List<Columns> {
-  if unicode.name_key(cells[0]) != "student" {
+  if name_key(cells[0]) != "student" {
     fail Invalid { line, message: "the first column has to be headed \"student\"" }
   }
 
@@ -40,8 +51,8 @@ fn read_header(cells: [Text], line: Int) -> List<Columns> {
       fail Invalid { line, message: "the heading \"{heading}\" isn't of the form TEST:PROBLEM" }
     }
 
-    key = unicode.name_key(test)
-    if not problems.add((key, unicode.name_key(problem))) {
+    key = name_key(test)
+    if not problems.add((key, name_key(problem))) {
       fail Invalid { line, message: "there are two columns for {heading}" }
     }
 
@@ -151,7 +162,7 @@ fn arrange(take rows: List<Row>, columns: [Columns]) -> Sheet {
     any student in 0..result.students.size { holds_row(result, student, row) }
   }
 
-  rows.sort_by(row => unicode.name_key(row.student))
+  rows.sort_by(row => name_key(row.student))
 
   var tests = List<Test>()
   for at, test in columns {
@@ -195,7 +206,7 @@ pub fn parse(text: Str) -> Sheet {
     invariant every read_row(_, _, _, _) returned row { rows.has(row) }
 
     row = read_row(cells, columns, header, reader.line)
-    if not names.add(unicode.name_key(row.student)) {
+    if not names.add(name_key(row.student)) {
       fail Invalid { line: reader.line, message: "{row.student} already has a row" }
     }
 
