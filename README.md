@@ -76,7 +76,7 @@ The proofs cover the runs that finish, and rely on the checks of Python's answer
 - No decision comes after one that's less close.
 - A repeat reverses a decision exactly when the other student is then ahead, or is the only one of the two with a score. That includes every repeat which gives them a place, or a share in the tie for one, that the first student doesn't get.
 
-**The command** makes the report from the sheet that it parsed and the team size that was asked for. If it then exits with 0, it has printed all of that report and nothing else.
+**The command** makes the report from the sheet that it read and the options that were given. If it exits with 0, other than for `--help`, it has printed all of that report and nothing else.
 
 ## What's checked on every run
 Nothing is proved about the Python. If one of these checks fails, the command stops with exit code 101 and prints no report.

@@ -26,17 +26,28 @@ fn report_error(exit_code: u8, message: Str) -> u8 {
 fn read_input(file: cli.FileOrDash) -> List<u8> { io.reader_or_stdin(file.path()).read_all() }
 
 fn main() -> u8 {
-  // The report is about the sheet that was read, and the team size that was asked for.
-  claim before report.write(camp, size, findings, _) {
+  // The report is about the sheet that was read, and the options that were given. Its findings come
+  // from `review.of`, which checks Python's answers against each other.
+  claim before report.write(camp, size, findings, count) {
     review.is_review_of(findings, camp, size)
+      and (any review.of(reviewed, _) returned made { reviewed == camp and made == findings })
       and (any sheet.parse(_) returned marks { older.is_totaled(marks, camp) })
-      and any cli.read<Options>(_, _, _, _, _) returned options { options.team == size }
+      and any cli.read<Options>(_, _, _, _, _) returned options {
+        options.team == size and options.closest == count
+      }
+  }
+
+  claim before sheet.parse(text) {
+    any read_input(_) returned input { text.bytes == input }
   }
 
   // An exit code of 0 means that just that report was printed, and all of it.
   claim if result == 0 {
     every report.write(_, _, _, _) returned output { io.printed() == output.bytes }
   }
+
+  // Only the command line's own answer, to --help, exits with 0 and no report.
+  claim if result == 0 { report.write returned _ or cli.report called }
 
   options = cli.read<Options>("standings") catch e { return cli.report(e) }
   input = read_input(options.sheet) catch e { return report_error(2, "{e}") }
