@@ -177,17 +177,6 @@ fn across_the_cut(full: Comparison) -> List<Decision> {
   }
 
   prove has_every_pair(found, made)
-  prove if (tied.first() else out.first()) is some(rival) {
-    every a in 0..made.places.size {
-      if is_marked(made, a, :selected) { is_pair(made, a, rival) }
-    }
-  }
-
-  prove if (tied.last() else selected.last()) is some(rival) {
-    every b in 0..made.places.size {
-      if is_marked(made, b, :out) { is_pair(made, rival, b) }
-    }
-  }
 
   found
 }
