@@ -25,7 +25,7 @@ The report begins like this, and [examples/report.txt](examples/report.txt) has 
     Emil     out       no      -        Final                 -
     Dalia    out       no      matters  -                     Geometry
 
-`--team N` is the team's size (6 by default), and `--closest N` is how many close decisions to list (5). A sheet named `-` is read from standard input. The exit code is 0 for a report, even one with an unresolved tie, 1 for a mistake in the sheet, 2 for a bad option or an unreadable file, 3 if the report couldn't be written, and 101 if the Python module breaks one of the rules that are checked on every run (below).
+`--team N` is the team's size (6 by default), and `--closest N` is how many close decisions to list (5). A sheet named `-` is read from standard input. The exit code is 0 for a report, even one with an unresolved tie, 1 for a mistake in the sheet, 2 for a bad option or an unreadable file, 3 if the report couldn't be written, and 101 if the Python module breaks one of the rules that are checked on every run (below). A closed pipe, as with `| head`, ends it quietly with 141.
 
 A hundred students and 12 tests take about 0.1 s. The time grows with the square of each, so 5,000 students take about 15 s. Memory stays near 20 MB unless hundreds tie at the cut: 5,000 students in just two ties take 500 MB.
 

@@ -24,6 +24,19 @@ test "an absence is left out, and a zero is not" {
   expect scores_of(["a 9 0", "b 5 3", "c 1 2"]) == "50.00 66.67 33.33"
 }
 
+// These two are the examples in NOTES.md's first question for the coaches.
+test "an absence can do better than full marks, on a test where many tie" {
+  others: [Str] = ["c 1 7", "d 0 7", "e 0 7", "f 0 7"]
+  expect places_of(["a 7 7", "b 6 -"] + others)[..2] == [2, 1]
+  expect places_of(["a 7 7", "b 6 7"] + others)[..2] == [1, 2]
+}
+
+test "an absence can do worse than a zero, on a test where many tie" {
+  others: [Str] = ["a 7 0", "b 6 0", "c 5 0", "d 4 0"]
+  expect places_of(others + ["e 3 -", "f 2 0"])[4..] == [6, 5]
+  expect places_of(others + ["e 3 0", "f 2 0"])[4..] == [5, 6]
+}
+
 test "a student who sat nothing has no score and no place" {
   expect scores_of(["a - -", "b 0 -"]) == "none 50.00"
   expect places_of(["a - -", "b 0 -"]) == [none, 1]
