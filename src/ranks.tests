@@ -24,7 +24,7 @@ test "an absence is left out, and a zero is not" {
   expect scores_of(["a 9 0", "b 5 3", "c 1 2"]) == "50.00 66.67 33.33"
 }
 
-// These two are the examples in NOTES.md's first question for the coaches.
+// The coaches know of these two cases, and have kept the rule.
 test "an absence can do better than full marks, on a test where many tie" {
   others: [Str] = ["c 1 7", "d 0 7", "e 0 7", "f 0 7"]
   expect places_of(["a 7 7", "b 6 -"] + others)[..2] == [2, 1]
