@@ -38,6 +38,10 @@ It's a CSV file in UTF-8, with a row for each student, and a column headed `TEST
 
 A mark is a whole number. For an absence with permission, write `excused` in any of that test's cells and leave the rest blank. For one without permission, enter zeros. Any other blank is refused.
 
+The headings alone define the tests, so **a mistyped heading makes an extra test**: `Algebar:3` is ranked by itself, with a whole test's weight. Check the tests that the standings name.
+
+One row, anywhere below the header, may be named `out of`, as in `out of,7,7,7,7`. It gives each problem's top mark, from 1 to 100, and a mark above its top is then refused. A test's full marks are the sum of its tops.
+
 ## The rules
 Every report ends with these, so that they're published with the standings.
 

@@ -8,7 +8,8 @@ import ./sheet
 import ./team { TeamSize }
 
 // Ranks an olympiad camp's students from a CSV sheet of problem marks. The header is like
-// student,TST1:1,TST1:2,TST2:1 and each cell is a whole number or the word excused.
+// student,TST1:1,TST1:2,TST2:1 and each cell is a whole number or the word excused. A mistyped
+// heading makes an extra test. A row named "out of" may give each problem's top mark.
 data Options {
   sheet: cli.FileOrDash,
   team: TeamSize = 6,  // how many students to select

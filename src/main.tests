@@ -61,6 +61,14 @@ test "a bad sheet exits with 1, and prints no report" with scenarios {
   })
 }
 
+test "a mark above its top exits with 1" with scenarios {
+  input = "student,T1:1,T1:2\nAl,7,7\nBo,77,0\nCy,3,0\nout of,7,7\n"
+  stderr = "standings: line 3: Bo has 77 for T1:1, which is out of 7\n"
+  with_tool(() => {
+    expect run_command("- --team 1", input: input) == CommandResult { exit_code: 1, stderr }
+  })
+}
+
 test "a bad command line or a missing file exits with 2" with scenarios {
   with_tool(() => {
     expect run_command("x")

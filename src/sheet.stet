@@ -2,24 +2,30 @@
 // problem:
 //
 //     student,Algebra:1,Algebra:2,Geometry:1,Geometry:2
+//     out of,7,7,7,7
 //     Ana,7,3,excused,
+//
+// The row of top marks is optional.
 import csv
 import unicode
+import ./camp { Total }
 
 pub type Mark = u32
+type Top = Mark where 1 <= it <= 100
 pub type Paper = marked(List<Mark>) | excused
 
 // `papers` is in the same order as the sheet's students.
 pub data Test { name: Text, problem_count: Int, papers: List<Paper> } where problem_count > 0
 
 // The students are in order of name, so that nothing depends on the order of the rows.
-pub data Sheet { students: List<Text>, tests: List<Test> }
+// `full_marks` has an item for each test, if the sheet gives top marks.
+pub data Sheet { students: List<Text>, tests: List<Test>, full_marks: List<Total>? = none }
 
 pub data Invalid { line: Int, message: Text }
 
 // The positions of one test's columns.
 data Columns { test: Text, positions: List<Size> }
-data Row { student: Text, papers: List<Paper> }
+data Row { line: Int, student: Text, papers: List<Paper> }
 
 // Names have the same key if they differ only in case, in spacing or in invisible characters, which
 // a pasted name often has.
@@ -70,6 +76,12 @@ fn says_excused(cell: Str) -> Bool { cell.equals_no_case_ascii("excused") }
 
 fn read_mark(cell: Str) -> Mark? { Mark.of(try cell.parse_digits(10)) }
 
+fn read_top(cell: Str) -> Top? { Top.of(try read_mark(cell)) }
+
+fn quoted(cell: Str) -> Text {
+  if cell.is_empty() { "a blank" } else { "\"{cell}\"" }
+}
+
 spec fn is_excuse(cell: [u8]) -> Bool { cell.equals_no_case_ascii("excused") }
 
 // An absence needs the word in one of the test's cells, and nothing else in the others. A mark
@@ -104,26 +116,54 @@ fn read_paper(cells: [Text], columns: Columns, header: [Text], line: Int) -> Pap
 
   :marked(columns.positions.map(at => {
     read_mark(cells[at]) else {
-      found = if cells[at].is_empty() { "a blank" } else { "\"{cells[at]}\"" }
+      found = quoted(cells[at])
       expected = "a whole number from 0 to {Mark.max_value()} or \"excused\""
       fail Invalid { line, message: "{cells[0]} has {found} for {header[at]}, not {expected}" }
     }
   }))
 }
 
-fn read_row(cells: [Text], tests: [Columns], header: [Text], line: Int) -> Row {
-  claim if succeeds { is_row_of(result, cells, tests) }
-
+fn check_width(cells: [Text], header: [Text], line: Int) {
   if cells.size != header.size {
     message = "the header has {header.size} cells, but this row has {cells.size}"
     fail Invalid { line, message }
   }
+}
 
+fn read_row(cells: [Text], tests: [Columns], header: [Text], line: Int) -> Row {
+  claim if succeeds { is_row_of(result, cells, tests) }
+
+  check_width(cells, header, line)
   if not is_name(cells[0]) {
     fail Invalid { line, message: "the student's name is blank or has a control character" }
   }
 
-  Row { student: cells[0], papers: tests.map(test => read_paper(cells, test, header, line)) }
+  Row { line, student: cells[0], papers: tests.map(test => read_paper(cells, test, header, line)) }
+}
+
+// Returns each test's top marks, in the order of its problems.
+fn read_tops(cells: [Text], tests: [Columns], header: [Text], line: Int) -> List<List<Top>> {
+  check_width(cells, header, line)
+  tests.map(test => test.positions.map(at => {
+    read_top(cells[at]) else {
+      found = "{quoted(cells[at])} for {header[at]}"
+      fail Invalid { line, message: "the top marks have {found}, not a whole number from 1 to 100" }
+    }
+  }))
+}
+
+fn check_marks(row: Row, tops: [List<Top>], tests: [Columns], header: [Text]) {
+  for test, paper in row.papers {
+    :marked(marks) = paper else continue
+    for problem, mark in marks {
+      top = tops[test][problem]
+      if mark > top {
+        heading = header[tests[test].positions[problem]]
+        message = "{row.student} has {mark} for {heading}, which is out of {top}"
+        fail Invalid { line: row.line, message }
+      }
+    }
+  }
 }
 
 // Returns the next row's cells, trimmed. It skips the rows of empty cells that spreadsheets write.
@@ -198,12 +238,22 @@ pub fn parse(text: Str) -> Sheet {
   columns = read_header(header, header_line)
 
   var rows = List<Row>(), names = Set<Text>()
+  var tops: List<List<Top>>? = none
   while next_cells(edit reader) is some(cells) {
     invariant every kept in rows {
       any read_row(_, _, _, _) returned row { row == kept }
     }
 
     invariant every read_row(_, _, _, _) returned row { rows.has(row) }
+
+    if name_key(cells[0]) == name_key("out of") {
+      if tops is not none {
+        fail Invalid { line: reader.line, message: "there's already an \"out of\" row" }
+      }
+
+      tops = read_tops(cells, columns, header, reader.line)
+      continue
+    }
 
     row = read_row(cells, columns, header, reader.line)
     if not names.add(name_key(row.student)) {
@@ -217,5 +267,11 @@ pub fn parse(text: Str) -> Sheet {
     fail Invalid { line: header_line, message: "no students follow the header" }
   }
 
-  arrange(rows, columns)
+  given = tops else return arrange(rows, columns)
+
+  // The top marks may come last, so no mark can be checked until now.
+  for row in rows { check_marks(row, given, columns, header) }
+
+  full_marks: List<Total> = given.map(test => test.sum(top => Int(top)))
+  Sheet { ..arrange(rows, columns), full_marks }
 }

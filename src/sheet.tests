@@ -61,6 +61,43 @@ test "a bad row is refused, with its line" {
     == "2: the student's name is blank or has a control character"
 }
 
+test "the top marks aren't a student, and add up to each test's full marks" {
+  var lines: List<Text> = ["student,A:1,B:1,A:2", "Bo,3,excused,0", "Al,0,1,100"]
+  plain = parse(lines.join("\n"))
+  expect plain.full_marks is none
+
+  lines.insert(each(1..=3), "{each("out of", " Out  OF", "out\u{a0}of\u{200b}")},3,1,100")
+  expect parse(lines.join("\n")) == Sheet { ..plain, full_marks: [103, 1] }
+}
+
+test "a name that only looks like the top marks' is a student's" {
+  name = each("outof", "out of 7", "out-of")
+  expect parse("student,A:1\n{name},7").students == [name]
+}
+
+test "a top mark is a whole number from 1 to 100" {
+  bad = each("0", "101", "-1", "+7", "3.5", "excused", "4294967297")
+  expect refusal("student,A:1,A:2\nAna,0,0\nout of,7,{bad}")
+    == "3: the top marks have \"{bad}\" for A:2, not a whole number from 1 to 100"
+}
+
+test "a bad row of top marks is refused, with its line" {
+  expect refusal("student,A:1\nout of,\nAna,0")
+    == "2: the top marks have a blank for A:1, not a whole number from 1 to 100"
+  expect refusal("student,A:1\nout of\nAna,0") == "2: the header has 2 cells, but this row has 1"
+  expect refusal("student,A:1\nout of,7,7\nAna,0")
+    == "2: the header has 2 cells, but this row has 3"
+  expect refusal("student,A:1\nout of,7\nAna,0\nOut Of,7") == `4: there's already an "out of" row`
+  expect refusal("student,A:1\nout of,7") == "1: no students follow the header"
+}
+
+test "the first mark above its top is refused, even if the total is within full marks" {
+  expect refusal("student,A:1,B:1,A:2\nout of,7,9,3\n\nZo,0,9,4\nAl,8,0,0")
+    == "4: Zo has 4 for A:2, which is out of 3"
+  expect refusal("student,A:1,B:1\nAl,7,7\nBo,excused,8\nout of,7,7")
+    == "3: Bo has 8 for B:1, which is out of 7"
+}
+
 test "case and surrounding spaces are ignored beyond ASCII too" {
   expect refusal("student,A:1\nÉlodie,1\nélodie,2") == "3: élodie already has a row"
   expect refusal("student,Été:É,été:é") == "1: there are two columns for été:é"
@@ -135,7 +172,8 @@ test "a name that reads as a blank is refused" (seed: u32) {
 }
 
 test "a damaged sheet is read or refused, without a panic" (position: u8, new_byte: u8?) {
-  var input = copy "student,A:1,A:2,B:1\n\"Li, Wei\",7,0,3\nBo,excused,,1\n".bytes
+  tops = each("", "out of,7,7,3\n")
+  var input = copy "student,A:1,A:2,B:1\n\"Li, Wei\",7,0,3\n{tops}Bo,excused,,1\n".bytes
   index = Int(position) % input.size
   if new_byte is some(byte) { input[index] = byte } else { input.truncate(index) }
   _ = tasks.isolated(limits: tasks.Limits { cpu: :total(1s) }, () => refusal(input.utf8_lossy()))
