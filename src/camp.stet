@@ -17,3 +17,12 @@ pub fn Camp.without_test(self, left_out: Size) -> Camp {
   _ = tests.remove(left_out)
   Camp { students: @students, tests }
 }
+
+// Gives one student another total on one test, whether or not they sat it.
+pub fn Camp.with_total(self, test: Size, student: Size, total: Total) -> Camp {
+  require test < @tests.size and student < @students.size
+
+  var tests = @tests
+  tests[test].totals[student] = total
+  Camp { students: @students, tests }
+}

@@ -12,8 +12,19 @@ pub type Paper = [Small; 3]
 pub type Row = [Paper?; 5]
 type Rows = List<Row> where 1 <= it.size <= 9
 
+// Each problem is out of `least_top`, or its highest mark if that's more. The row of top marks
+// comes after `rows_above` students, or last.
+pub data Tops { least_top: Top, rows_above: Small }
+type Top = Int where 1 <= it <= 3
+
 // An interleaved sheet has every test's first problem, then every second one, and so on.
-pub data Drawn { problem_counts: ProblemCounts, rows: Rows, seats: Seats, is_interleaved: Bool }
+pub data Drawn {
+  problem_counts: ProblemCounts,
+  rows: Rows,
+  seats: Seats,
+  is_interleaved: Bool,
+  tops: Tops? = none,
+}
 
 pub fn student_name(student: Int) -> Text { "s{student}" }
 
@@ -22,6 +33,16 @@ pub fn test_name(test: Int) -> Text { "T{test}" }
 pub fn Drawn.tests(self) -> List<Int> { List.filled_by(@problem_counts.size, test => test) }
 
 pub fn Drawn.students(self) -> List<Int> { List.filled_by(@rows.size, student => student) }
+
+pub fn Drawn.top(self, test: Int, problem: Int) -> Int {
+  tops = @tops else panic("the camp has top marks")
+  var top: Int = tops.least_top
+  for row in @rows {
+    if row[test] is some(marks) { top = max(top, marks[problem]) }
+  }
+
+  top
+}
 
 // The rows are written last to first, and an absence is written in each of the ways that it may be.
 pub fn Drawn.sheet(self) -> Text {
@@ -43,7 +64,11 @@ pub fn Drawn.sheet(self) -> Text {
     }
   }
 
-  text
+  tops = @tops else return text
+  var lines: List<Text> = text.lines().map(line => copy line)
+  cells = columns.map(((test, problem)) => "{@top(test, problem)}")
+  lines.insert(min(1 + tops.rows_above, lines.size), "out of,{cells.join(",")}")
+  lines.join("\n")
 }
 
 fn draw_paper(edit rng: random.Rng, top_mark: Small) -> Paper? {
@@ -87,4 +112,11 @@ pub fn crowded(edit rng: random.Rng) -> Drawn {
 pub fn camps(count: Size) -> List<Drawn> {
   var rng = random.new(3)
   List.filled_by(count, at => if at % 2 == 0 { crowded(edit rng) } else { any_shape(edit rng) })
+}
+
+pub fn camps_with_tops(count: Size) -> List<Drawn> {
+  var rng = random.new(4)
+  camps(count).map(camp => {
+    Drawn { ..camp, tops: Tops { least_top: 1 + rng.below(3), rows_above: rng.below(4) } }
+  })
 }

@@ -31,7 +31,7 @@ fn main() -> u8 {
   // from `review.of`, which checks Python's answers against each other.
   claim before report.write(camp, size, findings, count) {
     review.is_review_of(findings, camp, size)
-      and (any review.of(reviewed, _) returned made { reviewed == camp and made == findings })
+      and (any review.of(reviewed, _, _) returned made { reviewed == camp and made == findings })
       and (any sheet.parse(_) returned marks { older.is_totaled(marks, camp) })
       and any cli.read<Options>(_, _, _, _, _) returned options {
         options.team == size and options.closest == count
@@ -55,8 +55,10 @@ fn main() -> u8 {
   text = input.utf8() else return report_error(1, "the sheet isn't UTF-8 text")
   marks = sheet.parse(text) catch e { return report_error(1, "line {e.line}: {e.message}") }
 
+  trials = marks.full_marks.map(full_marks => review.Trials { full_marks })
+
   camp = older.total_papers(marks)
-  output = report.write(camp, options.team, review.of(camp, options.team), options.closest)
+  output = report.write(camp, options.team, review.of(camp, options.team, trials), options.closest)
   io.with_stdout(add => add(output)) catch e {
     return report_error(3, "the report is incomplete: {e}")
   }

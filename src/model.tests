@@ -194,3 +194,28 @@ pub fn decisions(camp: Drawn, ranked: Selection) -> List<Decision> {
 
   found.map(entry => entry.0)
 }
+
+pub fn full_marks(camp: Drawn, test: Int) -> Int {
+  List.filled_by(camp.problem_counts[test], problem => camp.top(test, problem)).sum()
+}
+
+// Enters marks that add up to this total, and selects again.
+pub fn after_entering(camp: Drawn, test: Int, student: Int, new_total: Int) -> Selection {
+  var marks: drawn.Paper = [0; 3], left = new_total
+  for problem in 0..camp.problem_counts[test] {
+    marks[problem] = min(left, camp.top(test, problem))
+    left -= marks[problem]
+  }
+
+  if left != 0 { panic("the total is within full marks") }
+  var edited = camp
+  edited.rows[student][test] = marks
+  select(:by_ranks, edited, camp.tests())
+}
+
+// Lists the excused papers as (student, test), in the order of the standings and then of the tests.
+pub fn absences(camp: Drawn, ranked: Selection) -> List<(Int, Int)> {
+  best_first(ranked).flat_map(student => {
+    camp.tests().filter(test => camp.rows[student][test] is none).map(test => (student, test))
+  })
+}

@@ -162,6 +162,30 @@ fn closest(camp: Drawn, ranked: Selection, count: Int) -> List<Text> {
   lines
 }
 
+fn missed_papers(camp: Drawn, ranked: Selection) -> List<Text> {
+  if camp.tops is none { return [] }
+
+  var rows = List<Text>()
+  for (student, test) in model.absences(camp, ranked) {
+    totals = List.filled_by(model.full_marks(camp, test) + 1, total => total)
+    tried = totals.map(total => model.after_entering(camp, test, student, total))
+    if tried.all(own => model.seat(own, student) == model.seat(ranked, student)) { continue }
+
+    // A higher total never harms its writer, so each verdict has at most one range.
+    ranges = [Verdict.out, :unresolved, :selected].filter_map(verdict => {
+      low = try tried.find_where(own => own.verdicts[student] == verdict)
+      high = try tried.find_last_where(own => own.verdicts[student] == verdict)
+      if low == high { "{low} {word(verdict)}" } else { "{low}-{high} {word(verdict)}" }
+    })
+
+    now = "{word(ranked.verdicts[student])}"
+    rows.push(row([student_name(student), test_name(test), now, ranges.join(", ")]))
+  }
+
+  if rows.is_empty() { return ["Missed papers", "None."] }
+  ["Missed papers", "Student | Test | Team | Had they sat it"] + rows
+}
+
 fn paper(camp: Drawn, test: Int, student: Int) -> Text {
   total = model.total(camp, test, student) else return "excused"
   "{total} ({model.rank(model.field(camp, test), total)})"
@@ -192,6 +216,7 @@ pub fn expected(camp: Drawn, decision_count: Int) -> List<Text> {
     + formula_changes(ranked.full, scaled.full)
     + left_out(camp, ranked, scaled)
     + closest(camp, ranked.full, decision_count)
+    + missed_papers(camp, ranked.full)
     + ["Standings by tied ranks", "Each test shows the total, and the rank in brackets."]
     + standings(:by_ranks, camp, ranked.full, camp.tests())
     + ["Older standings, by scaling"]

@@ -3,6 +3,7 @@ import unicode { Align }
 import ./camp { Camp, Test }
 import ./closest { Decision }
 import ./fraction { Fraction }
+import ./missed
 import ./ranks
 import ./review { Comparison, Review, Selection }
 import ./team { TeamSize, Verdict }
@@ -202,18 +203,55 @@ fn closest_decisions(camp: Camp, findings: Review, count: Int) -> Text {
   lines + unicode.format_table(rows, [:left, :left, :right]) + not_listed(decisions, count)
 }
 
+// Takes a verdict for each total from zero up, and writes "0-8 out, 9 unresolved, 10-21 selected".
+fn ranges(verdicts: [Verdict]) -> Text {
+  var parts = List<Text>(), first = 0
+  for run in verdicts.chunks_by(verdict => verdict) {
+    totals = if run.size == 1 { "{first}" } else { "{first}-{first + run.size - 1}" }
+    parts.push("{totals} {run[0].label}")
+    first += run.size
+  }
+
+  parts.join(", ")
+}
+
+fn missed_papers(camp: Camp, now: Selection, papers: [missed.Paper]) -> Text {
+  if papers.is_empty() { return "None.\n" }
+
+  var rows: List<List<Text>> = [["Student", "Test", "Team", "Had they sat it"]]
+  for paper in papers {
+    rows.push([
+      camp.students[paper.student],
+      camp.tests[paper.test].name,
+      now.verdicts[paper.student].label,
+      ranges(paper.verdicts),
+    ])
+  }
+
+  unicode.format_table(rows, [])
+}
+
 pub fn write(camp: Camp, size: TeamSize, findings: Review, decision_count: Int) -> Text {
   proved require review.is_review_of(findings, camp, size)
 
   full = findings.full
-  [
+  var sections: List<Text> = [
     section("Team of {size} by tied ranks", team_lines(camp, full.by_ranks, size)),
     section("What each place depends on", dependences(camp, findings)),
     section("Places that depend on the formula", formula_changes(camp, full)),
     section("With each test left out", left_out(camp, findings)),
     section("Closest decisions by tied ranks", closest_decisions(camp, findings, decision_count)),
+  ]
+
+  if findings.missed is some(papers) {
+    sections.push(section("Missed papers", missed_papers(camp, full.by_ranks, papers)))
+  }
+
+  sections += [
     section("Standings by tied ranks", standings(camp, full)),
     section("Older standings, by scaling", older_standings(camp, full)),
     section("Rules", rules),
-  ].join("\n")
+  ]
+
+  sections.join("\n")
 }

@@ -126,22 +126,44 @@ test "a tiny gap doesn't look like a tie" {
   expect gap_cell(Fraction { numerator: 1, denominator: 30_000 }) == "<0.01"
 }
 
-test "every line of the report matches the model on two thousand camps" {
-  set_time_limit(120s)
+test ranges {
+  [:out] => "0 out"
+  [:out, :out, :unresolved, :selected, :selected] => "0-1 out, 2 unresolved, 3-4 selected"
+}
+
+// Returns the reports, so that a test can see which kinds of line it has met.
+fn expect_model(camps: [drawn.Drawn]) -> List<Text> {
   var reports = List<Text>()
-  for at, own in drawn.camps(2000) {
+  for at, own in camps {
     count = 1 + at % 9
-    camp = older.total_papers(sheet.parse(own.sheet()))
-    printed = write(camp, own.seats, review.of(camp, own.seats), count)
+    marks = sheet.parse(own.sheet())
+    camp = older.total_papers(marks)
+    trials = marks.full_marks.map(full_marks => review.Trials { full_marks })
+    printed = write(camp, own.seats, review.of(camp, own.seats, trials), count)
     expect model_report.lines_of(printed) == model_report.expected(own, count)
     reports.push(printed)
   }
+
+  reports
+}
+
+test "every line of the report matches the model on two thousand camps" {
+  set_time_limit(120s)
+  reports = expect_model(drawn.camps(2000))
 
   // The camps have to reach the rarer lines too.
   for words in [
     "UNRESOLVED", "Selected: nobody", "Unfilled", "Excused from", "matters", "tiebreak 1",
     "tiebreak 2", "Not listed",
   ] {
+    expect reports.count(printed => printed.contains(words)) >= 10
+  }
+}
+
+test "every line of the report matches the model on a thousand camps with top marks" {
+  set_time_limit(120s)
+  reports = expect_model(drawn.camps_with_tops(1000))
+  for words in ["Had they sat it", "-\nNone.\n", " unresolved, "] {
     expect reports.count(printed => printed.contains(words)) >= 10
   }
 }

@@ -1,6 +1,7 @@
 // Makes the selection by both formulas, repeats it with each test left out, and finds what each
 // student's team place depends on.
-import ./camp { Camp, Test }
+import ./camp { Camp, Test, Total }
+import ./missed
 import ./older
 import ./ranks { Merit }
 import ./rules
@@ -16,8 +17,12 @@ pub data Comparison {
   by_scaling: Selection,
 }
 
-// `without` has an item for each test, made with that test left out.
-pub data Review { full: Comparison, without: List<Comparison> }
+// Says which other totals to try. `full_marks` has an item for each test.
+pub data Trials { full_marks: List<Total> }
+
+// `without` has an item for each test, made with that test left out. `missed` is none if there are
+// no top marks.
+pub data Review { full: Comparison, without: List<Comparison>, missed: List<missed.Paper>? }
 
 // The tests are those whose removal changes the student's team place under that formula.
 pub data Dependence { on_formula: Bool, tests_by_ranks: List<Size>, tests_by_scaling: List<Size> }
@@ -25,6 +30,10 @@ pub data Dependence { on_formula: Bool, tests_by_ranks: List<Size>, tests_by_sca
 fn selection(take places: List<Int?>, size: TeamSize) -> Selection {
   verdicts = team.select(places, size)
   Selection { places, verdicts }
+}
+
+pub fn select_by_ranks(camp: Camp, size: TeamSize) -> Selection {
+  selection(ranks.places(ranks.merits(camp)), size)
 }
 
 // The totals decide the merits, those decide the places, and those decide the verdicts. The older
@@ -154,7 +163,7 @@ fn ignores_absences(missed: Test, full: Comparison, rerun: Comparison) -> Bool {
   true
 }
 
-pub fn of(camp: Camp, size: TeamSize) -> Review {
+pub fn of(camp: Camp, size: TeamSize, trials: Trials? = none) -> Review {
   claim is_review_of(result, camp, size)
   claim leaves_absences_out(result, camp.tests)
   claim older.is_answer_for(camp.tests, result.full.scaled)
@@ -172,7 +181,11 @@ pub fn of(camp: Camp, size: TeamSize) -> Review {
     }
   }
 
-  Review { full, without }
+  Review {
+    full,
+    without,
+    missed: trials.map(given => missed.papers(camp, size, full.by_ranks, given.full_marks)),
+  }
 }
 
 // Lists them best first.
@@ -204,10 +217,7 @@ spec fn moves(before: Selection, after: Selection, student: Int) -> Bool {
 pub fn Selection.differs_for(self, other: Selection, student: Size) -> Bool {
   claim result == moves(self, other, student)
 
-  match (@verdicts[student], other.verdicts[student]) {
-    (:out | :unranked, :out | :unranked) => false
-    (before, after) => before != after
-  }
+  @verdicts[student].differs_from(other.verdicts[student])
 }
 
 pub fn Review.dependence(self, student: Size) -> Dependence {

@@ -2,12 +2,16 @@
 
 pub type TeamSize = Int where it >= 1
 
-pub table Verdict | label: Str {
-  selected        | "selected"
-  unresolved      | "unresolved"
-  out             | "out"
-  unranked        | "no score"
+// A higher level is better for the student. One who has no score is off the team, like one who is
+// out.
+pub table Verdict | label: Str   | level: Int {
+  selected        | "selected"   | 2
+  unresolved      | "unresolved" | 1
+  out             | "out"        | 0
+  unranked        | "no score"   | 0
 }
+
+pub fn Verdict.differs_from(self, other: Verdict) -> Bool { @level != other.level }
 
 spec fn count_ahead(places: [Int?], place: Int) -> Int {
   places.count(other => other is some(rival) and rival < place)
