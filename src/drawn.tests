@@ -114,9 +114,18 @@ pub fn camps(count: Size) -> List<Drawn> {
   List.filled_by(count, at => if at % 2 == 0 { crowded(edit rng) } else { any_shape(edit rng) })
 }
 
+// In half of these, all who sat the first test tie on it. That's when an absence is likeliest to
+// beat full marks, or to cost more than a zero.
 pub fn camps_with_tops(count: Size) -> List<Drawn> {
-  var rng = random.new(4)
-  camps(count).map(camp => {
-    Drawn { ..camp, tops: Tops { least_top: 1 + rng.below(3), rows_above: rng.below(4) } }
-  })
+  var rng = random.new(4), found = camps(count)
+  for edit camp in found {
+    camp.tops = Tops { least_top: 1 + rng.below(3), rows_above: rng.below(4) }
+    if rng.below(2) == 0 { continue }
+    mark: Small = if rng.below(2) == 0 { 0 } else { 3 }
+    for student in 0..camp.rows.size {
+      if camp.rows[student][0] is not none { camp.rows[student][0] = [mark; 3] }
+    }
+  }
+
+  found
 }

@@ -5,6 +5,7 @@ import ./model_report
 
 const example_sheet: [u8] = embed "../examples/camp.csv"
 const example_report: [u8] = embed "../examples/report.txt"
+const golden = embed "golden/"
 
 fn with_tool(scene: fn()) { scenarios.run(main, autostart: false, scene) }
 
@@ -23,6 +24,27 @@ test "the example gives its whole report, in either order of rows" with scenario
     expect run_command("- --team 4", input: "{lines[0]}\n{rows.join("\n")}")
       == CommandResult { stdout: example_report.utf8_lossy() }
   })
+}
+
+fn golden_file(name: Str) -> Text {
+  (_, contents) = golden.first_where(file => file.0 == name) else panic("it's in golden/")
+  contents.utf8_lossy()
+}
+
+// Expects the sheet golden/NAME.csv to give the report golden/NAME.txt.
+fn expect_golden(name: Str, options: Str) {
+  with_tool(() => {
+    write_file("camp.csv", golden_file("{name}.csv"))
+    expect run_command("camp.csv {options}") == CommandResult { stdout: golden_file("{name}.txt") }
+  })
+}
+
+test "the coaches are warned of an absence that beats full marks" with scenarios {
+  expect_golden("better_excused", "--team 1")
+}
+
+test "the coaches are warned of an absence that costs more than a zero" with scenarios {
+  expect_golden("worse_excused", "--team 5")
 }
 
 test "the command prints the model's report" (camp: Drawn, count: drawn.Seats) with scenarios {

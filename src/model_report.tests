@@ -65,6 +65,28 @@ fn team(camp: Drawn, ranked: Selection) -> List<Text> {
   lines
 }
 
+const worse_seats: [(Str, Str)] = [("no", "maybe"), ("no", "yes"), ("maybe", "yes")]
+
+fn warnings(camp: Drawn, ranked: Selection) -> List<Text> {
+  if camp.tops is none { return [] }
+
+  var lines = List<Text>()
+  for (student, test) in model.absences(camp, ranked) {
+    at_full = model.after_entering(camp, test, student, model.full_marks(camp, test))
+    at_zero = model.after_entering(camp, test, student, 0)
+    who = "For the coaches to consider: {student_name(student)}"
+    if worse_seats.has((model.seat(at_full, student), model.seat(ranked, student))) {
+      lines.push("{who} does better excused from {test_name(test)} than with full marks")
+    }
+
+    if worse_seats.has((model.seat(ranked, student), model.seat(at_zero, student))) {
+      lines.push("{who} does worse excused from {test_name(test)} than with a zero")
+    }
+  }
+
+  lines
+}
+
 fn dependences(ranked: Selections, scaled: Selections) -> List<Text> {
   var lines: List<Text> = [
     "What each place depends on",
@@ -212,6 +234,7 @@ pub fn expected(camp: Drawn, decision_count: Int) -> List<Text> {
   ranked = model.selections(:by_ranks, camp)
   scaled = model.selections(:by_scaling, camp)
   team(camp, ranked.full)
+    + warnings(camp, ranked.full)
     + dependences(ranked, scaled)
     + formula_changes(ranked.full, scaled.full)
     + left_out(camp, ranked, scaled)

@@ -77,6 +77,24 @@ fn team_lines(camp: Camp, selection: Selection, size: TeamSize) -> Text {
   lines
 }
 
+fn absence_warnings(camp: Camp, findings: Review) -> Text {
+  papers = findings.missed else return ""
+  var lines = ""
+  for paper in papers {
+    start = "For the coaches to consider: {camp.students[paper.student]} does"
+    test = camp.tests[paper.test].name
+    if paper.is_better_than_full_marks(findings.full.by_ranks) {
+      lines.add("{start} better excused from {test} than with full marks\n")
+    }
+
+    if paper.is_worse_than_zero(findings.full.by_ranks) {
+      lines.add("{start} worse excused from {test} than with a zero\n")
+    }
+  }
+
+  lines
+}
+
 // Returns the students whose team places differ, in the order of the first selection.
 fn movers(before: Selection, after: Selection) -> List<Size> {
   team.in_order(before.places).filter(student => before.differs_for(after, student))
@@ -235,8 +253,9 @@ pub fn write(camp: Camp, size: TeamSize, findings: Review, decision_count: Int) 
   proved require review.is_review_of(findings, camp, size)
 
   full = findings.full
+  chosen = team_lines(camp, full.by_ranks, size) + absence_warnings(camp, findings)
   var sections: List<Text> = [
-    section("Team of {size} by tied ranks", team_lines(camp, full.by_ranks, size)),
+    section("Team of {size} by tied ranks", chosen),
     section("What each place depends on", dependences(camp, findings)),
     section("Places that depend on the formula", formula_changes(camp, full)),
     section("With each test left out", left_out(camp, findings)),

@@ -163,7 +163,7 @@ test "every line of the report matches the model on two thousand camps" {
 test "every line of the report matches the model on a thousand camps with top marks" {
   set_time_limit(120s)
   reports = expect_model(drawn.camps_with_tops(1000))
-  for words in ["Had they sat it", "-\nNone.\n", " unresolved, "] {
+  for words in ["Had they sat it", "-\nNone.\n", " unresolved, ", "does better", "does worse"] {
     expect reports.count(printed => printed.contains(words)) >= 10
   }
 }
