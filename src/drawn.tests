@@ -13,8 +13,9 @@ pub type Row = [Paper?; 5]
 type Rows = List<Row> where 1 <= it.size <= 9
 
 // Each problem is out of `least_top`, or its highest mark if that's more. The row of top marks
-// comes after `rows_above` students, or last.
-pub data Tops { least_top: Top, rows_above: Small }
+// comes after `rows_above` students, or last. Only such a sheet may be run with --remark.
+pub data Tops { least_top: Top, rows_above: Small, remark_limit: Limit? }
+type Limit = Int where 1 <= it <= 10
 type Top = Int where 1 <= it <= 3
 
 // An interleaved sheet has every test's first problem, then every second one, and so on.
@@ -33,6 +34,8 @@ pub fn test_name(test: Int) -> Text { "T{test}" }
 pub fn Drawn.tests(self) -> List<Int> { List.filled_by(@problem_counts.size, test => test) }
 
 pub fn Drawn.students(self) -> List<Int> { List.filled_by(@rows.size, student => student) }
+
+pub fn Drawn.remark_limit(self) -> Int? { try (try @tops).remark_limit }
 
 pub fn Drawn.top(self, test: Int, problem: Int) -> Int {
   tops = @tops else panic("the camp has top marks")
@@ -119,7 +122,8 @@ pub fn camps(count: Size) -> List<Drawn> {
 pub fn camps_with_tops(count: Size) -> List<Drawn> {
   var rng = random.new(4), found = camps(count)
   for edit camp in found {
-    camp.tops = Tops { least_top: 1 + rng.below(3), rows_above: rng.below(4) }
+    remark_limit = Limit.of(rng.below(7))
+    camp.tops = Tops { least_top: 1 + rng.below(3), rows_above: rng.below(4), remark_limit }
     if rng.below(2) == 0 { continue }
     mark: Small = if rng.below(2) == 0 { 0 } else { 3 }
     for student in 0..camp.rows.size {

@@ -2,6 +2,7 @@ import cli
 import io
 import system
 import ./older
+import ./remark
 import ./report
 import ./review
 import ./sheet
@@ -12,8 +13,9 @@ import ./team { TeamSize }
 // heading makes an extra test. A row named "out of" may give each problem's top mark.
 data Options {
   sheet: cli.FileOrDash,
-  team: TeamSize = 6,  // how many students to select
-  closest: Count = 5,  // how many of the closest decisions to list
+  team: TeamSize = 6,     // how many students to select
+  closest: Count = 5,     // how many of the closest decisions to list
+  remark: remark.Limit?,  // list the re-marks of up to N marks that would change the team
 }
 
 type Count = Int where it >= 1
@@ -55,8 +57,12 @@ fn main() -> u8 {
   text = input.utf8() else return report_error(1, "the sheet isn't UTF-8 text")
   marks = sheet.parse(text) catch e { return report_error(1, "line {e.line}: {e.message}") }
 
-  trials = marks.full_marks.map(full_marks => review.Trials { full_marks })
+  if options.remark is not none and marks.full_marks is none {
+    return report_error(2, "--remark needs the top marks, in a row named \"out of\"")
+  }
 
+  trials =
+    marks.full_marks.map(full_marks => review.Trials { full_marks, remark_limit: options.remark })
   camp = older.total_papers(marks)
   output = report.write(camp, options.team, review.of(camp, options.team, trials), options.closest)
   io.with_stdout(add => add(output)) catch e {

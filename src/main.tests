@@ -49,7 +49,8 @@ test "the coaches are warned of an absence that costs more than a zero" with sce
 
 test "the command prints the model's report" (camp: Drawn, count: drawn.Seats) with scenarios {
   with_tool(() => {
-    run = run_command("- --team {camp.seats} --closest {count}", input: camp.sheet())
+    option = camp.remark_limit().map(limit => " --remark {limit}") else ""
+    run = run_command("- --team {camp.seats} --closest {count}{option}", input: camp.sheet())
     expect run.exit_code == 0 and run.stderr == ""
     expect model_report.lines_of(run.stdout) == model_report.expected(camp, count)
   })
@@ -88,6 +89,24 @@ test "a mark above its top exits with 1" with scenarios {
   stderr = "standings: line 3: Bo has 77 for T1:1, which is out of 7\n"
   with_tool(() => {
     expect run_command("- --team 1", input: input) == CommandResult { exit_code: 1, stderr }
+  })
+}
+
+test "--remark needs top marks, and a limit of at least 1" with scenarios {
+  stderr = "standings: --remark needs the top marks, in a row named \"out of\"\n"
+  with_tool(() => {
+    expect run_command("- --team 1 --remark 2", input: "student,T1:1\nAl,7\nBo,3\n")
+      == CommandResult { exit_code: 2, stderr }
+    expect run_command("- --remark 0", input: "student,A:1\nout of,7\nAl,7\n").exit_code == 2
+  })
+}
+
+test "the largest --remark stops at zero and at full marks" with scenarios {
+  input = "student,A:1\nout of,100\nAl,100\nBo,0\n"
+  with_tool(() => {
+    run = run_command("- --team 1 --remark {Int.max_value()}", input: input)
+    expect run.stdout.contains("Al       A     100    -100     Al (unresolved), Bo (unresolved)\n")
+    expect run == run_command("- --team 1 --remark 100", input: input)
   })
 }
 

@@ -219,3 +219,25 @@ pub fn absences(camp: Drawn, ranked: Selection) -> List<(Int, Int)> {
     camp.tests().filter(test => camp.rows[student][test] is none).map(test => (student, test))
   })
 }
+
+pub data Remark { student: Int, test: Int, total: Int, marks: Int, after: Selection }
+
+// Lists every re-mark that may be tried, whether or not it moves anyone, in the report's order.
+pub fn remarks(camp: Drawn, ranked: Selection) -> List<Remark> {
+  limit = camp.remark_limit() else return []
+  var tried = List<Remark>()
+  for amount in 1..=limit {
+    for student in best_first(ranked) {
+      for test in camp.tests() {
+        own = total(camp, test, student) else continue
+        for marks in [-amount, amount] {
+          if not (0 <= own + marks <= full_marks(camp, test)) { continue }
+          after = after_entering(camp, test, student, own + marks)
+          tried.push(Remark { student, test, total: own, marks, after })
+        }
+      }
+    }
+  }
+
+  tried
+}

@@ -1,7 +1,7 @@
 // The report that the model expects. Like the model, it calls none of the program's code. Cells are
 // separated by " | ", since the example's report shows how the columns are lined up.
 import ./drawn { Drawn, student_name, test_name }
-import ./model { Selections, Share }
+import ./model { Remark, Selections, Share }
 import ./review { Selection }
 import ./team { Verdict }
 
@@ -184,6 +184,33 @@ fn closest(camp: Drawn, ranked: Selection, count: Int) -> List<Text> {
   lines
 }
 
+fn papers_to_remark(camp: Drawn, ranked: Selection, tried: [Remark]) -> List<Text> {
+  if camp.remark_limit() is none { return [] }
+
+  var rows = List<Text>()
+  for own in tried {
+    smaller = tried.filter(other => {
+      other.student == own.student
+        and other.test == own.test
+        and (0 < other.marks < own.marks or own.marks < other.marks < 0)
+    })
+
+    students = moved(ranked, own.after)
+    known = smaller.flat_map(other => moved(ranked, other.after))
+    if students.all(student => known.has(student)) { continue }
+    rows.push(row([
+      student_name(own.student),
+      test_name(own.test),
+      "{own.total}",
+      if own.marks < 0 { "-{-own.marks}" } else { "+{own.marks}" },
+      students.map(who => "{student_name(who)} ({word(own.after.verdicts[who])})").join(", "),
+    ]))
+  }
+
+  if rows.is_empty() { return ["Papers to re-mark", "None."] }
+  ["Papers to re-mark", "Student | Test | Total | Re-mark | Changes to the team"] + rows
+}
+
 fn missed_papers(camp: Drawn, ranked: Selection) -> List<Text> {
   if camp.tops is none { return [] }
 
@@ -233,12 +260,14 @@ fn standings(
 pub fn expected(camp: Drawn, decision_count: Int) -> List<Text> {
   ranked = model.selections(:by_ranks, camp)
   scaled = model.selections(:by_scaling, camp)
+  remarks = model.remarks(camp, ranked.full)
   team(camp, ranked.full)
     + warnings(camp, ranked.full)
     + dependences(ranked, scaled)
     + formula_changes(ranked.full, scaled.full)
     + left_out(camp, ranked, scaled)
     + closest(camp, ranked.full, decision_count)
+    + papers_to_remark(camp, ranked.full, remarks)
     + missed_papers(camp, ranked.full)
     + ["Standings by tied ranks", "Each test shows the total, and the rank in brackets."]
     + standings(:by_ranks, camp, ranked.full, camp.tests())

@@ -5,6 +5,7 @@ import ./closest { Decision }
 import ./fraction { Fraction }
 import ./missed
 import ./ranks
+import ./remark
 import ./review { Comparison, Review, Selection }
 import ./team { TeamSize, Verdict }
 
@@ -95,17 +96,12 @@ fn absence_warnings(camp: Camp, findings: Review) -> Text {
   lines
 }
 
-// Returns the students whose team places differ, in the order of the first selection.
-fn movers(before: Selection, after: Selection) -> List<Size> {
-  team.in_order(before.places).filter(student => before.differs_for(after, student))
-}
-
 fn outcome(selection: Selection, student: Size) -> Text {
   "{selection.verdicts[student].label} (place {or_dash(selection.places[student])})"
 }
 
 fn formula_changes(camp: Camp, full: Comparison) -> Text {
-  students = movers(full.by_ranks, full.by_scaling)
+  students = full.by_ranks.movers(full.by_scaling)
   if students.is_empty() { return "None. Both formulas make the same selection.\n" }
 
   var rows: List<List<Text>> = [["Student", "By tied ranks", "By scaling"]]
@@ -131,7 +127,7 @@ fn older_standings(camp: Camp, full: Comparison) -> Text {
 }
 
 fn changes(camp: Camp, before: Selection, after: Selection) -> Text {
-  students = movers(before, after)
+  students = before.movers(after)
   if students.is_empty() { return "no change" }
   list_names(students.map(student => "{camp.students[student]} ({after.verdicts[student].label})"))
 }
@@ -221,6 +217,23 @@ fn closest_decisions(camp: Camp, findings: Review, count: Int) -> Text {
   lines + unicode.format_table(rows, [:left, :left, :right]) + not_listed(decisions, count)
 }
 
+fn papers_to_remark(camp: Camp, now: Selection, remarks: [remark.Change]) -> Text {
+  if remarks.is_empty() { return "None.\n" }
+
+  var rows: List<List<Text>> = [["Student", "Test", "Total", "Re-mark", "Changes to the team"]]
+  for change in remarks {
+    rows.push([
+      camp.students[change.paper.student],
+      camp.tests[change.paper.test].name,
+      "{change.paper.total}",
+      "{if change.marks > 0 { "+" } else { "" }}{change.marks}",
+      changes(camp, now, change.after),
+    ])
+  }
+
+  unicode.format_table(rows, [])
+}
+
 // Takes a verdict for each total from zero up, and writes "0-8 out, 9 unresolved, 10-21 selected".
 fn ranges(verdicts: [Verdict]) -> Text {
   var parts = List<Text>(), first = 0
@@ -261,6 +274,10 @@ pub fn write(camp: Camp, size: TeamSize, findings: Review, decision_count: Int) 
     section("With each test left out", left_out(camp, findings)),
     section("Closest decisions by tied ranks", closest_decisions(camp, findings, decision_count)),
   ]
+
+  if findings.remarks is some(remarks) {
+    sections.push(section("Papers to re-mark", papers_to_remark(camp, full.by_ranks, remarks)))
+  }
 
   if findings.missed is some(papers) {
     sections.push(section("Missed papers", missed_papers(camp, full.by_ranks, papers)))

@@ -138,7 +138,11 @@ fn expect_model(camps: [drawn.Drawn]) -> List<Text> {
     count = 1 + at % 9
     marks = sheet.parse(own.sheet())
     camp = older.total_papers(marks)
-    trials = marks.full_marks.map(full_marks => review.Trials { full_marks })
+    trials = marks.full_marks.map(full_marks => review.Trials {
+      full_marks,
+      remark_limit: own.remark_limit(),
+    })
+
     printed = write(camp, own.seats, review.of(camp, own.seats, trials), count)
     expect model_report.lines_of(printed) == model_report.expected(own, count)
     reports.push(printed)
@@ -163,7 +167,17 @@ test "every line of the report matches the model on two thousand camps" {
 test "every line of the report matches the model on a thousand camps with top marks" {
   set_time_limit(120s)
   reports = expect_model(drawn.camps_with_tops(1000))
-  for words in ["Had they sat it", "-\nNone.\n", " unresolved, ", "does better", "does worse"] {
+  for words in [
+    "Had they sat it",
+    "None.\n\nStandings",
+    " unresolved, ",
+    "does better",
+    "does worse",
+    "Changes to the team",
+    "None.\n\nMissed papers",
+    " -4 ",
+    " +4 ",
+  ] {
     expect reports.count(printed => printed.contains(words)) >= 10
   }
 }

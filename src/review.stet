@@ -4,6 +4,7 @@ import ./camp { Camp, Test, Total }
 import ./missed
 import ./older
 import ./ranks { Merit }
+import ./remark
 import ./rules
 import ./team { TeamSize, Verdict }
 
@@ -18,11 +19,16 @@ pub data Comparison {
 }
 
 // Says which other totals to try. `full_marks` has an item for each test.
-pub data Trials { full_marks: List<Total> }
+pub data Trials { full_marks: List<Total>, remark_limit: remark.Limit? }
 
 // `without` has an item for each test, made with that test left out. `missed` is none if there are
-// no top marks.
-pub data Review { full: Comparison, without: List<Comparison>, missed: List<missed.Paper>? }
+// no top marks, and `remarks` is none if they weren't asked for.
+pub data Review {
+  full: Comparison,
+  without: List<Comparison>,
+  missed: List<missed.Paper>?,
+  remarks: List<remark.Change>?,
+}
 
 // The tests are those whose removal changes the student's team place under that formula.
 pub data Dependence { on_formula: Bool, tests_by_ranks: List<Size>, tests_by_scaling: List<Size> }
@@ -181,11 +187,11 @@ pub fn of(camp: Camp, size: TeamSize, trials: Trials? = none) -> Review {
     }
   }
 
-  Review {
-    full,
-    without,
-    missed: trials.map(given => missed.papers(camp, size, full.by_ranks, given.full_marks)),
-  }
+  Trials { full_marks, remark_limit } = trials
+    else return Review { full, without, missed: none, remarks: none }
+  papers = missed.papers(camp, size, full.by_ranks, full_marks)
+  remarks = remark_limit.map(limit => remark.changes(camp, size, full.by_ranks, full_marks, limit))
+  Review { full, without, missed: papers, remarks }
 }
 
 // Lists them best first.
@@ -218,6 +224,11 @@ pub fn Selection.differs_for(self, other: Selection, student: Size) -> Bool {
   claim result == moves(self, other, student)
 
   @verdicts[student].differs_from(other.verdicts[student])
+}
+
+// Returns the students whose team places differ, in the order of this selection.
+pub fn Selection.movers(self, other: Selection) -> List<Size> {
+  team.in_order(@places).filter(student => @differs_for(other, student))
 }
 
 pub fn Review.dependence(self, student: Size) -> Dependence {
