@@ -47,6 +47,23 @@ test "the coaches are warned of an absence that costs more than a zero" with sce
   expect_golden("worse_excused", "--team 5")
 }
 
+test "the example shows the papers that its last place hangs on" with scenarios {
+  expect_golden("camp", "--team 4 --remark 2")
+}
+
+test "one student's paper can swap two others" with scenarios {
+  expect_golden("swaps_two_others", "--team 2 --remark 3")
+}
+
+test "a larger re-mark can undo a smaller one, and cost another student their place"
+    with scenarios {
+  expect_golden("larger_undoes_smaller", "--team 2 --remark 3")
+}
+
+test "a re-mark can settle a tie, and a missed paper can give a first score" with scenarios {
+  expect_golden("unresolved", "--team 2 --remark 1")
+}
+
 test "the command prints the model's report" (camp: Drawn, count: drawn.Seats) with scenarios {
   with_tool(() => {
     option = camp.remark_limit().map(limit => " --remark {limit}") else ""

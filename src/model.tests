@@ -118,11 +118,18 @@ fn tests_that_matter(made: Selections, student: Int) -> List<Size> {
   tests
 }
 
-pub fn dependence(ranked: Selections, scaled: Selections, student: Int) -> Dependence {
+pub fn dependence(
+  ranked: Selections,
+  scaled: Selections,
+  tried: [Remark],
+  student: Int,
+) -> Dependence {
+  moving = tried.filter(own => seat(own.after, student) != seat(ranked.full, student))
   Dependence {
     on_formula: seat(ranked.full, student) != seat(scaled.full, student),
     tests_by_ranks: tests_that_matter(ranked, student),
     tests_by_scaling: tests_that_matter(scaled, student),
+    remark: moving.map(own => own.marks.abs()).min(),
   }
 }
 

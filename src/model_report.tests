@@ -87,25 +87,31 @@ fn warnings(camp: Drawn, ranked: Selection) -> List<Text> {
   lines
 }
 
-fn dependences(ranked: Selections, scaled: Selections) -> List<Text> {
+fn dependences(camp: Drawn, ranked: Selections, scaled: Selections, tried: [Remark]) -> List<Text> {
+  has_column = camp.remark_limit() is not none
   var lines: List<Text> = [
     "What each place depends on",
     "A test is named if leaving it out changes the student's team place.",
-    "Student | Team | Secure | Formula | Tests, by tied ranks | Tests, by scaling",
+    "Student | Team | Secure | Formula | Tests, by tied ranks | Tests, by scaling"
+      + if has_column { " | Re-mark" } else { "" },
   ]
 
-  selections = [ranked.full, scaled.full] + ranked.without + scaled.without
+  selections =
+    [ranked.full, scaled.full] + ranked.without + scaled.without + tried.map(own => own.after)
   for student in model.best_first(ranked.full) {
     if selections.all(own => model.seat(own, student) == "no") { continue }
-    dependence = model.dependence(ranked, scaled, student)
-    lines.push(row([
+    dependence = model.dependence(ranked, scaled, tried, student)
+    cells: List<Text> = [
       student_name(student),
       word(ranked.full.verdicts[student]),
       if selections.all(own => model.seat(own, student) == "yes") { "yes" } else { "no" },
       if dependence.on_formula { "matters" } else { "-" },
       test_names(dependence.tests_by_ranks),
       test_names(dependence.tests_by_scaling),
-    ]))
+    ]
+
+    fewest = dependence.remark.map(marks => "{marks}") else "-"
+    lines.push(row(if has_column { cells + [fewest] } else { cells }))
   }
 
   lines
@@ -263,7 +269,7 @@ pub fn expected(camp: Drawn, decision_count: Int) -> List<Text> {
   remarks = model.remarks(camp, ranked.full)
   team(camp, ranked.full)
     + warnings(camp, ranked.full)
-    + dependences(ranked, scaled)
+    + dependences(camp, ranked, scaled, remarks)
     + formula_changes(ranked.full, scaled.full)
     + left_out(camp, ranked, scaled)
     + closest(camp, ranked.full, decision_count)

@@ -25,7 +25,7 @@ const rules = """
 
 fn section(title: Str, body: Str) -> Text { "{title}\n{"-".repeat(title.size)}\n{body}" }
 
-fn or_dash(place: Int?) -> Text { place.map(number => "{number}") else "-" }
+fn or_dash(value: Int?) -> Text { value.map(number => "{number}") else "-" }
 
 // Uses semicolons if a name has a comma of its own, as "Li, Wei" does.
 fn list_names(names: [Text]) -> Text {
@@ -153,17 +153,21 @@ fn dependences(camp: Camp, findings: Review) -> Text {
     ["Student", "Team", "Secure", "Formula", "Tests, by tied ranks", "Tests, by scaling"],
   ]
 
+  if findings.remarks is not none { rows[0].push("Re-mark") }
   for student in team.in_order(findings.full.by_ranks.places) {
     if not findings.is_contender(student) { continue }
     dependence = findings.dependence(student)
-    rows.push([
+    var row: List<Text> = [
       camp.students[student],
       findings.full.by_ranks.verdicts[student].label,
       if findings.is_secure(student) { "yes" } else { "no" },
       if dependence.on_formula { "matters" } else { "-" },
       list_tests(camp, dependence.tests_by_ranks),
       list_tests(camp, dependence.tests_by_scaling),
-    ])
+    ]
+
+    if findings.remarks is not none { row.push(or_dash(dependence.remark)) }
+    rows.push(row)
   }
 
   "A test is named if leaving it out changes the student's team place.\n"

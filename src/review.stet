@@ -31,7 +31,13 @@ pub data Review {
 }
 
 // The tests are those whose removal changes the student's team place under that formula.
-pub data Dependence { on_formula: Bool, tests_by_ranks: List<Size>, tests_by_scaling: List<Size> }
+// `remark` is the fewest marks, on anyone's paper, that change it.
+pub data Dependence {
+  on_formula: Bool,
+  tests_by_ranks: List<Size>,
+  tests_by_scaling: List<Size>,
+  remark: Int?,
+}
 
 fn selection(take places: List<Int?>, size: TeamSize) -> Selection {
   verdicts = team.select(places, size)
@@ -250,11 +256,20 @@ pub fn Review.dependence(self, student: Size) -> Dependence {
   }
 
   on_formula = @full.by_ranks.differs_for(@full.by_scaling, student)
-  Dependence { on_formula, tests_by_ranks, tests_by_scaling }
+  Dependence { on_formula, tests_by_ranks, tests_by_scaling, remark: @fewest_marks(student) }
+}
+
+fn Review.fewest_marks(self, student: Size) -> Int? {
+  remarks = try @remarks
+  smallest = try remarks.first_where(change => @full.by_ranks.differs_for(change.after, student))
+  smallest.marks.abs()
 }
 
 pub fn Dependence.is_empty(self) -> Bool {
-  not @on_formula and @tests_by_ranks.is_empty() and @tests_by_scaling.is_empty()
+  not @on_formula
+    and @tests_by_ranks.is_empty()
+    and @tests_by_scaling.is_empty()
+    and @remark is none
 }
 
 spec fn is_selected_by_both(comparison: Comparison, student: Int) -> Bool {

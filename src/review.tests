@@ -10,14 +10,19 @@ import ./older { Older, Standing }
 import ./sheet
 
 fn expect_model(camp: Drawn) {
-  found = of(older.total_papers(sheet.parse(camp.sheet())), camp.seats)
+  marks = sheet.parse(camp.sheet())
+  trials =
+    marks.full_marks.map(full_marks => Trials { full_marks, remark_limit: camp.remark_limit() })
+  found = of(older.total_papers(marks), camp.seats, trials)
   ranked = model.selections(:by_ranks, camp)
   scaled = model.selections(:by_scaling, camp)
   expect found.full.by_ranks == ranked.full and found.full.by_scaling == scaled.full
   expect found.without.map(rerun => rerun.by_ranks) == ranked.without
   expect found.without.map(rerun => rerun.by_scaling) == scaled.without
+
+  tried = model.remarks(camp, ranked.full)
   for student in camp.students() {
-    expect found.dependence(student) == model.dependence(ranked, scaled, student)
+    expect found.dependence(student) == model.dependence(ranked, scaled, tried, student)
   }
 }
 
