@@ -12,13 +12,28 @@ pub table Criterion | label: Str {
   mark_per_problem  | "tiebreak 2, mark per problem"
 }
 
+spec fn is_field_of(field: [Total], test: Test) -> Bool {
+  field.is_sorted() and is_permutation(field, test.totals.filter_map(total => total))
+}
+
+// Lists the totals of those who sat a test, lowest first.
+fn field_of(test: Test) -> List<Total> {
+  claim is_field_of(result, test)
+
+  test.totals.filter_map(total => total).sorted()
+}
+
 // Returns the share of a test's field that a total beats, where each equal total counts half, the
 // student's own included. It's counted in halves, so the denominator is twice the field.
-fn percentile(test: Test, total: Total) -> Fraction {
-  field = test.totals.count(other => other is not none)
-  lower = test.totals.count(other => other is some(points) and points < total)
-  level = test.totals.count(other => other == total)
-  Fraction { numerator: 2 * lower + level, denominator: 2 * field }
+fn percentile(field: [Total], total: Total) -> Fraction {
+  proved require field.is_sorted()
+  claim result.numerator
+    == field.count(other => other < total) + field.count(other => other <= total)
+  claim result.denominator == 2 * field.size
+
+  lower = field.partition_point(other => other < total)
+  lower_or_level = field.partition_point(other => other <= total)
+  Fraction { numerator: lower + lower_or_level, denominator: 2 * field.size }
 }
 
 // Returns twice the rank, counted from the top. Tied students share the average of their ranks, so
@@ -26,16 +41,18 @@ fn percentile(test: Test, total: Total) -> Fraction {
 pub fn doubled_rank(test: Test, total: Total) -> Int {
   claim result == rules.first_rank(test, total) + rules.last_rank(test, total)
 
-  share = percentile(test, total)
-  share.denominator - share.numerator + 1
+  higher = test.totals.count(other => other is some(points) and points > total)
+  level = test.totals.count(other => other == total)
+  2 * higher + level + 1
 }
 
 // Returns none for an excused absence.
-fn merit_on(test: Test, student: Size) -> Merit? {
+fn merit_on(test: Test, field: [Total], student: Size) -> Merit? {
+  proved require is_field_of(field, test)
   claim rules.describes(rules.on_test(test, student), result)
 
   total = try test.totals[student]
-  share = percentile(test, total)
+  share = percentile(field, total)
   mark_per_problem = Fraction { numerator: total, denominator: test.problem_count }
   Merit { score: share, best_test: share, mark_per_problem }
 }
@@ -55,7 +72,9 @@ fn add_parts(a: Fraction, b: Fraction) -> Fraction {
 }
 
 // Returns none for a student who sat none of the tests.
-pub fn merit(tests: [Test], student: Size) -> Merit? {
+fn merit(tests: [Test], fields: [List<Total>], student: Size) -> Merit? {
+  proved require fields.size == tests.size
+    and every at, test in tests { is_field_of(fields[at], test) }
   claim rules.describes(rules.tally(tests, student), result)
 
   // Even a student who came last on every test has a score above zero.
@@ -65,7 +84,7 @@ pub fn merit(tests: [Test], student: Size) -> Merit? {
   for at, test in tests {
     invariant rules.describes(rules.tally(tests[..at], student), pooled)
 
-    earned = merit_on(test, student) else continue
+    earned = merit_on(test, fields[at], student) else continue
     pooled = if pooled is some(before) { pool(before, earned) } else { earned }
   }
 
@@ -94,7 +113,8 @@ pub fn merits(camp: Camp) -> List<Merit?> {
   claim result.size == camp.students.size
   claim every student, own in result { rules.describes(rules.tally(camp.tests, student), own) }
 
-  List.filled_by(camp.students.size, student => merit(camp.tests, student))
+  fields = camp.tests.map(test => field_of(test))
+  List.filled_by(camp.students.size, student => merit(camp.tests, fields, student))
 }
 
 fn place(own: Merit, all: [Merit?]) -> Int {
