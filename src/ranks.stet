@@ -12,6 +12,17 @@ pub table Criterion | label: Str {
   mark_per_problem  | "tiebreak 2, mark per problem"
 }
 
+// Leaving out the absences changes no count of totals.
+proof fn field_counts(totals: [Total?], total: Int) {
+  claim totals.filter_map(own => own).size == totals.count(other => other is not none)
+  claim totals.filter_map(own => own).count(other => other < total)
+    == totals.count(other => other is some(points) and points < total)
+  claim totals.filter_map(own => own).count(other => other <= total)
+    == totals.count(other => other is some(points) and points <= total)
+
+  if totals.size > 0 { field_counts(totals[..totals.size - 1], total) }
+}
+
 spec fn is_field_of(field: [Total], test: Test) -> Bool {
   field.is_sorted() and is_permutation(field, test.totals.filter_map(total => total))
 }
@@ -52,6 +63,12 @@ fn merit_on(test: Test, field: [Total], student: Size) -> Merit? {
   claim rules.describes(rules.on_test(test, student), result)
 
   total = try test.totals[student]
+  proof field_counts(test.totals, total)
+  prove field.size == test.totals.count(other => other is not none)
+  prove field.count(other => other < total)
+    == test.totals.count(other => other is some(points) and points < total)
+  prove field.count(other => other <= total)
+    == test.totals.count(other => other is some(points) and points <= total)
   share = percentile(field, total)
   mark_per_problem = Fraction { numerator: total, denominator: test.problem_count }
   Merit { score: share, best_test: share, mark_per_problem }

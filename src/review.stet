@@ -285,11 +285,17 @@ spec fn is_off_both_teams(comparison: Comparison, student: Int) -> Bool {
   is_off_team(comparison.by_ranks, student) and is_off_team(comparison.by_scaling, student)
 }
 
+spec fn is_moved_by_remark(findings: Review, student: Int) -> Bool {
+  findings.remarks is some(remarks)
+    and any change in remarks { moves(findings.full.by_ranks, change.after, student) }
+}
+
 // Says whether a student has a place, or a tie for one, in any of the selections.
 pub fn Review.is_contender(self, student: Size) -> Bool {
   claim result
     != (is_off_both_teams(@full, student)
-      and every rerun in @without { is_off_both_teams(rerun, student) })
+      and (every rerun in @without { is_off_both_teams(rerun, student) })
+      and not is_moved_by_remark(self, student))
 
   @full.by_ranks.verdicts[student] is :selected | :unresolved or not @dependence(student).is_empty()
 }
@@ -297,7 +303,8 @@ pub fn Review.is_contender(self, student: Size) -> Bool {
 pub fn Review.is_secure(self, student: Size) -> Bool {
   claim result
     == (is_selected_by_both(@full, student)
-      and every rerun in @without { is_selected_by_both(rerun, student) })
+      and (every rerun in @without { is_selected_by_both(rerun, student) })
+      and not is_moved_by_remark(self, student))
 
   @full.by_ranks.verdicts[student] == :selected and @dependence(student).is_empty()
 }
