@@ -18,9 +18,17 @@ pub fn Camp.without_test(self, left_out: Size) -> Camp {
   Camp { students: @students, tests }
 }
 
+pub spec fn with_entered(tests: [Test], test: Int, student: Int, total: Int) -> [Test] {
+  held = tests.get(test) else return tests
+  entered = Total.of(total) else return tests
+  if student < 0 or student >= held.totals.size { return tests }
+  tests.with_item_at(test, Test { ..held, totals: held.totals.with_item_at(student, entered) })
+}
+
 // Gives one student another total on one test, whether or not they sat it.
 pub fn Camp.with_total(self, test: Size, student: Size, total: Total) -> Camp {
   require test < @tests.size and student < @students.size
+  claim result.students == @students and result.tests == with_entered(@tests, test, student, total)
 
   var tests = @tests
   tests[test].totals[student] = total

@@ -44,8 +44,27 @@ fn selection(take places: List<Int?>, size: TeamSize) -> Selection {
   Selection { places, verdicts }
 }
 
+// The verdict that the published rules give a student, on these totals.
+pub spec fn ruled_verdict(tests: [Test], student_count: Int, size: Int, student: Int) -> Verdict {
+  opaque
+  team.verdict_among(rules.places(tests, student_count), size, student)
+}
+
+pub spec fn is_selection_of(made: Selection, tests: [Test], student_count: Int, size: Int) -> Bool {
+  made.verdicts.size == student_count
+    and made.places.size == student_count
+    and every student, own in made.verdicts {
+      own == ruled_verdict(tests, student_count, size, student)
+    }
+}
+
 pub fn select_by_ranks(camp: Camp, size: TeamSize) -> Selection {
-  selection(ranks.places(ranks.merits(camp)), size)
+  claim is_selection_of(result, camp.tests, camp.students.size, size)
+
+  merits = ranks.merits(camp)
+  places = ranks.places(merits)
+  proof rules.places_are_determined(camp.tests, merits, places)
+  selection(places, size)
 }
 
 // The totals decide the merits, those decide the places, and those decide the verdicts. The older
@@ -111,6 +130,7 @@ spec fn is_within(made: Selection, size: Int) -> Bool {
 
 spec fn is_comparison_of(made: Comparison, tests: [Test], student_count: Int, size: Int) -> Bool {
   follows_from(made, tests, student_count, size)
+    and is_selection_of(made.by_ranks, tests, student_count, size)
     and treats_alike(made, tests)
     and rewards_better_totals(made.by_ranks.places, tests)
     and leaves_ties(made)
@@ -127,6 +147,7 @@ fn compare(camp: Camp, size: TeamSize) -> Comparison {
   merits = ranks.merits(camp)
   scaled = older.standings(camp)
   by_ranks = selection(ranks.places(merits), size)
+  proof rules.places_are_determined(camp.tests, merits, by_ranks.places)
   by_scaling = selection(scaled.map(own => own?.place), size)
   Comparison { merits, scaled, by_ranks, by_scaling }
 }

@@ -116,6 +116,52 @@ pub spec fn is_numbered(merits: [Merit?], places: [Int?]) -> Bool {
   }
 }
 
+// This is `beats`, for tallies.
+spec fn outranks(a: Tally, b: Tally) -> Bool {
+  if a.earned * b.available != b.earned * a.available {
+    return a.earned * b.available > b.earned * a.available
+  }
+
+  if a.best_earned * b.best_available != b.best_earned * a.best_available {
+    return a.best_earned * b.best_available > b.best_earned * a.best_available
+  }
+
+  a.marks * b.problems > b.marks * a.problems
+}
+
+spec fn place(tests: [Test], student_count: Int, student: Int) -> Int? {
+  own = try tally(tests, student)
+  1 + range_list(0, student_count)
+    .count(other => tally(tests, other) is some(rival) and outranks(rival, own))
+}
+
+// The places straight from the totals, for claims about totals that the program may not have tried.
+pub spec fn places(tests: [Test], student_count: Int) -> [Int?] {
+  range_list(0, student_count).map(student => place(tests, student_count, student))
+}
+
+proof fn same_count_ahead(tests: [Test], merits: [Merit?], student: Int) {
+  require 0 <= student < merits.size
+  require every other, own in merits { describes(tally(tests, other), own) }
+  claim if merits[student] is some(merit) and tally(tests, student) is some(own) {
+    merits.count(other => other is some(rival) and beats(rival, merit))
+      == range_list(0, merits.size)
+        .count(other => tally(tests, other) is some(rival) and outranks(rival, own))
+  }
+}
+
+pub proof fn places_are_determined(tests: [Test], merits: [Merit?], found: [Int?]) {
+  require every student, own in merits { describes(tally(tests, student), own) }
+  require is_in_order(merits, found) and is_numbered(merits, found)
+  claim found == places(tests, merits.size)
+
+  prove every student in 0..merits.size {
+    found[student] == place(tests, merits.size, student)
+  } by {
+    same_count_ahead(tests, merits, student)
+  }
+}
+
 // An excused absence leaves a student's score and tiebreaks just as if the test had never been
 // held.
 pub proof fn absence_is_left_out(camp: Camp, missed: Size, student: Size) {

@@ -40,6 +40,13 @@ pub spec fn is_cut(places: [Int?], size: Int, verdicts: [Verdict]) -> Bool {
   }
 }
 
+// The verdict that `is_cut` gives one student.
+pub spec fn verdict_among(places: [Int?], size: Int, student: Int) -> Verdict {
+  some(some(place)) = places.get(student) else return :unranked
+  if fits(place, places, size) { return :selected }
+  if is_tie_for_last(places, place, size) { :unresolved } else { :out }
+}
+
 // The selected stand above the unresolved, and both stand above those who are out.
 pub spec fn is_ordered_cut(places: [Int?], verdicts: [Verdict]) -> Bool {
   verdicts.size == places.size
