@@ -1,6 +1,6 @@
 // Makes the selection by both formulas, repeats it with each test left out, and finds what each
 // student's team place depends on.
-import ./camp { Camp, Test, Total }
+import ./camp { Camp, Test, Total, with_entered }
 import ./missed
 import ./older
 import ./ranks { Merit }
@@ -56,6 +56,18 @@ pub spec fn is_selection_of(made: Selection, tests: [Test], student_count: Int, 
     and every student, own in made.verdicts {
       own == ruled_verdict(tests, student_count, size, student)
     }
+}
+
+// The verdict that a student would get if `writer` had this total on one test.
+pub spec fn verdict_if(
+  camp: Camp,
+  size: Int,
+  test: Int,
+  writer: Int,
+  total: Int,
+  student: Int,
+) -> Verdict {
+  ruled_verdict(with_entered(camp.tests, test, writer, total), camp.students.size, size, student)
 }
 
 pub fn select_by_ranks(camp: Camp, size: TeamSize) -> Selection {

@@ -11,7 +11,21 @@ pub table Verdict | label: Str   | level: Int {
   unranked        | "no score"   | 0
 }
 
-pub fn Verdict.differs_from(self, other: Verdict) -> Bool { @level != other.level }
+// The student would rather have verdict a: it's a place, or a share in the tie for one, that b
+// isn't.
+pub spec fn is_better(a: Verdict, b: Verdict) -> Bool {
+  (a == :selected and b != :selected) or (a == :unresolved and b is :out | :unranked)
+}
+
+pub spec fn is_move(before: Verdict, after: Verdict) -> Bool {
+  is_better(before, after) or is_better(after, before)
+}
+
+pub fn Verdict.differs_from(self, other: Verdict) -> Bool {
+  claim result == is_move(self, other)
+
+  @level != other.level
+}
 
 spec fn count_ahead(places: [Int?], place: Int) -> Int {
   places.count(other => other is some(rival) and rival < place)
