@@ -267,6 +267,9 @@ pub fn Selection.differs_for(self, other: Selection, student: Size) -> Bool {
 
 // Returns the students whose team places differ, in the order of this selection.
 pub fn Selection.movers(self, other: Selection) -> List<Size> {
+  claim every student in result { student < @places.size }
+  claim every student in 0..@places.size { result.has(student) == moves(self, other, student) }
+
   team.in_order(@places).filter(student => @differs_for(other, student))
 }
 
