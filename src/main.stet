@@ -40,6 +40,18 @@ fn main() -> u8 {
       }
   }
 
+  // The totals that were tried go by the sheet's top marks, and by --remark.
+  claim before report.write(camp, size, findings, _) {
+    any review.of(_, _, trials) returned made {
+      made == findings
+        and review.has_tried(findings, camp, size, trials)
+        and (any sheet.parse(_) returned marks { trials?.full_marks == marks.full_marks })
+        and any cli.read<Options>(_, _, _, _, _) returned options {
+          trials?.remark_limit == options.remark
+        }
+    }
+  }
+
   claim before sheet.parse(text) {
     any read_input(_) returned input { text.bytes == input }
   }

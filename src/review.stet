@@ -173,6 +173,20 @@ pub spec fn is_review_of(findings: Review, camp: Camp, size: Int) -> Bool {
     }
 }
 
+// Missed papers are listed exactly if there are top marks, and re-marks if there's a limit too.
+pub spec fn has_tried(findings: Review, camp: Camp, size: Int, trials: Trials?) -> Bool {
+  given = trials else return findings.missed is none and findings.remarks is none
+  now = findings.full.by_ranks
+  findings.missed is some(papers)
+    and missed.is_list_of(papers, camp, size, now, given.full_marks)
+    and if given.remark_limit is some(limit) {
+      findings.remarks is some(remarks)
+        and remark.is_list_of(remarks, camp, size, now, given.full_marks, limit)
+    } else {
+      findings.remarks is none
+    }
+}
+
 // An excused student's score is the same as in the repeat that lacks that test. By tied ranks, so
 // are their tiebreaks.
 spec fn leaves_absences_out(findings: Review, tests: [Test]) -> Bool {
@@ -210,6 +224,7 @@ fn ignores_absences(missed: Test, full: Comparison, rerun: Comparison) -> Bool {
 
 pub fn of(camp: Camp, size: TeamSize, trials: Trials? = none) -> Review {
   claim is_review_of(result, camp, size)
+  claim has_tried(result, camp, size, trials)
   claim leaves_absences_out(result, camp.tests)
   claim older.is_answer_for(camp.tests, result.full.scaled)
   claim every test, rerun in result.without {
@@ -285,6 +300,8 @@ pub fn Review.dependence(self, student: Size) -> Dependence {
     == range_list(0, @without.size)
       .filter(test => { moves(@full.by_scaling, @without[test].by_scaling, student) })
 
+  claim is_fewest(result.remark, self, student)
+
   var tests_by_ranks = List<Size>(), tests_by_scaling = List<Size>()
   for test, rerun in @without {
     if @full.by_ranks.differs_for(rerun.by_ranks, student) { tests_by_ranks.push(test) }
@@ -295,7 +312,21 @@ pub fn Review.dependence(self, student: Size) -> Dependence {
   Dependence { on_formula, tests_by_ranks, tests_by_scaling, remark: @fewest_marks(student) }
 }
 
+// It's the size of the first listed re-mark that moves the student.
+spec fn is_fewest(fewest: Int?, findings: Review, student: Int) -> Bool {
+  marks = fewest else return not is_moved_by_remark(findings, student)
+  findings.remarks is some(remarks) and any at, change in remarks {
+    change.marks.abs() == marks
+      and moves(findings.full.by_ranks, change.after, student)
+      and every earlier in 0..at {
+        not moves(findings.full.by_ranks, remarks[earlier].after, student)
+      }
+  }
+}
+
 fn Review.fewest_marks(self, student: Size) -> Int? {
+  claim is_fewest(result, self, student)
+
   remarks = try @remarks
   smallest = try remarks.first_where(change => @full.by_ranks.differs_for(change.after, student))
   smallest.marks.abs()
@@ -343,4 +374,52 @@ pub fn Review.is_secure(self, student: Size) -> Bool {
       and not is_moved_by_remark(self, student))
 
   @full.by_ranks.verdicts[student] == :selected and @dependence(student).is_empty()
+}
+
+// What the coaches rely on. Give any paper that was sat any other total that's within the limit,
+// and select again. If that moves a student, then the paper is listed, the student's Re-mark is no
+// more than this change, and their place wasn't called secure.
+pub proof fn no_remark_surprises(
+  findings: Review,
+  camp: Camp,
+  size: TeamSize,
+  trials: Trials,
+  paper: remark.Paper,
+  total: Total,
+  student: Size,
+) {
+  require is_review_of(findings, camp, size) and has_tried(findings, camp, size, trials)
+  require paper.test < camp.tests.size
+    and paper.student < camp.students.size
+    and student < camp.students.size
+  require camp.tests[paper.test].totals[paper.student] == paper.total
+  require trials.full_marks.get(paper.test) is some(full) and total <= full
+  require trials.remark_limit is some(limit) and (total - paper.total).abs() <= limit
+  claim if select_by_ranks(camp.with_total(paper.test, paper.student, total), size) returns again
+      and findings.dependence(student) returns dependence
+      and findings.is_contender(student) returns is_in_table
+      and findings.is_secure(student) returns is_secure
+      and moves(findings.full.by_ranks, again, student) {
+    findings.remarks is some(remarks)
+      and (any change in remarks { change.paper == paper })
+      and dependence.remark is some(fewest)
+      and fewest <= (total - paper.total).abs()
+      and is_in_table
+      and not is_secure
+  }
+
+  marks = total - paper.total
+  now = findings.full.by_ranks
+  prove if marks == 0 {
+    with_entered(camp.tests, paper.test, paper.student, total) == camp.tests
+  }
+
+  if marks != 0 and findings.remarks is some(remarks) {
+    prove remark.is_on_sheet(paper, camp)
+    prove remark.covers(remarks, camp, size, now, paper, marks)
+    prove every change in remarks {
+      remark.would_move(camp, size, now, change.paper, change.marks, student)
+        == moves(now, change.after, student)
+    }
+  }
 }
