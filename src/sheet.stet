@@ -143,6 +143,16 @@ fn read_row(cells: [Text], tests: [Columns], header: [Text], line: Int) -> Row {
 
 // Returns each test's top marks, in the order of its problems.
 fn read_tops(cells: [Text], tests: [Columns], header: [Text], line: Int) -> List<List<Top>> {
+  claim if succeeds {
+    result.size == tests.size and every at, test in tests {
+      result[at].size == test.positions.size and every problem, position in test.positions {
+        cells.get(position) is some(cell)
+          and cell.parse_digits(10) is some(number)
+          and number == result[at][problem]
+      }
+    }
+  }
+
   check_width(cells, header, line)
   tests.map(test => test.positions.map(at => {
     read_top(cells[at]) else {
@@ -152,7 +162,19 @@ fn read_tops(cells: [Text], tests: [Columns], header: [Text], line: Int) -> List
   }))
 }
 
+spec fn is_within(row: Row, tops: [List<Top>]) -> Bool {
+  every test, paper in row.papers {
+    if paper is :marked(marks) {
+      every problem, mark in marks {
+        tops.get(test) is some(own) and own.get(problem) is some(top) and mark <= top
+      }
+    }
+  }
+}
+
 fn check_marks(row: Row, tops: [List<Top>], tests: [Columns], header: [Text]) {
+  claim succeeds == is_within(row, tops)
+
   for test, paper in row.papers {
     :marked(marks) = paper else continue
     for problem, mark in marks {
@@ -194,6 +216,7 @@ spec fn has_tests(marks: Sheet, columns: [Columns]) -> Bool {
 // Sorts the students by name, and gathers their papers by test.
 fn arrange(take rows: List<Row>, columns: [Columns]) -> Sheet {
   claim has_tests(result, columns) and result.students.size == old rows.size
+  claim result.full_marks is none
   claim every student in 0..result.students.size {
     any row in old rows { holds_row(result, student, row) }
   }
@@ -232,6 +255,18 @@ pub fn parse(text: Str) -> Sheet {
 
   claim if succeeds { read_row never failed }
 
+  // There are full marks exactly if top marks were read. They're the sums of those, and no mark is
+  // above its top.
+  claim if succeeds { (result.full_marks is none) == read_tops never called }
+  claim if succeeds {
+    every read_tops(_, _, _, _) returned tops {
+      result.full_marks is some(full)
+        and full.size == tops.size
+        and (every test, own in tops { full[test] == own.sum(top => Int(top)) })
+        and every read_row(_, _, _, _) returned row { is_within(row, tops) }
+    }
+  }
+
   var reader = csv.reader(text, ',')
   header = next_cells(edit reader) else fail Invalid { line: 1, message: "the sheet is empty" }
   header_line = reader.line
@@ -245,6 +280,8 @@ pub fn parse(text: Str) -> Sheet {
     }
 
     invariant every read_row(_, _, _, _) returned row { rows.has(row) }
+    invariant (tops is none) == read_tops never called
+    invariant every read_tops(_, _, _, _) returned given { tops == given }
 
     if name_key(cells[0]) == name_key("out of") {
       if tops is not none {
