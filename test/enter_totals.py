@@ -1,0 +1,67 @@
+#!/usr/bin/env python3
+"""Runs --remark 7 on 100 students, and then enters totals that it lists and runs again."""
+
+import os
+import random
+import re
+import subprocess
+
+STUDENTS, TESTS, PROBLEMS, TOP, ABSENCES = 100, 12, 3, 7, 60
+rng = random.Random(1)
+students = [f"s{number}" for number in range(STUDENTS)]
+tests = [f"T{number}" for number in range(TESTS)]
+papers = [(student, test) for student in students for test in tests]
+totals = {paper: rng.randrange(PROBLEMS * TOP + 1) for paper in papers}
+for paper in rng.sample(papers, ABSENCES):
+    totals[paper] = None
+
+
+def cells(total):
+    if total is None:
+        return ["excused"] * PROBLEMS
+    return [str(min(TOP, max(0, total - TOP * problem))) for problem in range(PROBLEMS)]
+
+
+def run(totals, *options):
+    """Returns each section's lines, split into cells. Top marks are only given with options."""
+    rows = [["student"] + [f"{test}:{n}" for test in tests for n in range(PROBLEMS)]]
+    for student in students:
+        rows.append([student] + [cell for test in tests for cell in cells(totals[student, test])])
+    if options:
+        rows.append(["out of"] + [str(TOP)] * (TESTS * PROBLEMS))
+
+    report = subprocess.run(
+        [os.environ["PROGRAM"], "-", *options],
+        input="\n".join(",".join(row) for row in rows),
+        capture_output=True,
+        text=True,
+        check=True,
+    ).stdout
+    sections = [part.splitlines() for part in report.split("\n\n")]
+    return {lines[0]: [re.split("  +", line.strip()) for line in lines[2:]] for lines in sections}
+
+
+def verdicts(sections):
+    return {row[1]: row[-1] for row in sections["Standings by tied ranks"][2:]}
+
+
+plain, report = run(totals), run(totals, "--remark", "7")
+for title in ["Standings by tied ranks", "Older standings, by scaling"]:
+    assert report[title] == plain[title], title
+
+now = verdicts(report)
+remarks, missed = report["Papers to re-mark"][1:], report["Missed papers"][1:]
+assert remarks and missed
+
+# Each line takes a whole run, so this takes twenty of them, from small changes to large ones.
+for student, test, total, marks, changes in remarks[:: 1 + len(remarks) // 20]:
+    assert totals[student, test] == int(total), (student, test)
+    after = verdicts(run({**totals, (student, test): int(total) + int(marks)}))
+    moved = [f"{name} ({after[name]})" for name in now if after[name] != now[name]]
+    assert changes == ", ".join(moved), (student, test, marks)
+
+for student, test, _, ranges in missed:
+    for span, verdict in (part.split() for part in ranges.split(", ")):
+        for total in span.split("-"):
+            after = verdicts(run({**totals, (student, test): int(total)}))
+            assert after[student] == verdict, (student, test, total)
