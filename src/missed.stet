@@ -102,13 +102,6 @@ pub fn papers(camp: Camp, size: TeamSize, now: Selection, full_marks: [Total]) -
   var found = List<Paper>()
   order = team.in_order(now.places)
   for at, student in order {
-    invariant every paper in found { is_true(paper, camp, size, now, full_marks) }
-    invariant every done in order[..at] {
-      every test in 0..camp.tests.size {
-        if matters(camp, size, now, full_marks, test, done) { lists(found, test, done) }
-      }
-    }
-
     for test, held in camp.tests {
       invariant every paper in found { is_true(paper, camp, size, now, full_marks) }
       invariant every done in order[..at] {

@@ -99,6 +99,7 @@ fn merit(tests: [Test], fields: [List<Total>], student: Size) -> Merit? {
 
   var pooled: Merit? = none
   for at, test in tests {
+    // What's pooled so far is the rules' tally of the tests that are done.
     invariant rules.describes(rules.tally(tests[..at], student), pooled)
 
     earned = merit_on(test, fields[at], student) else continue

@@ -195,7 +195,6 @@ pub fn changes(
     }
 
     for test, held in camp.tests {
-      invariant every change in found { is_true(change, camp, size, now, full_marks, limit) }
       invariant every paper: Paper {
         if order[..at].has(paper.student) or (paper.student == student and paper.test < test) {
           covers_paper(found, camp, size, now, full_marks, limit, paper)

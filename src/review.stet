@@ -410,12 +410,8 @@ pub proof fn no_remark_surprises(
 
   marks = total - paper.total
   now = findings.full.by_ranks
-  prove if marks == 0 {
-    with_entered(camp.tests, paper.test, paper.student, total) == camp.tests
-  }
 
   if marks != 0 and findings.remarks is some(remarks) {
-    prove remark.is_on_sheet(paper, camp)
     prove remark.covers(remarks, camp, size, now, paper, marks)
     prove every change in remarks {
       remark.would_move(camp, size, now, change.paper, change.marks, student)
