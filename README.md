@@ -1,6 +1,6 @@
 # Selection test standings
 
-`standings` helps the coaches of an olympiad camp choose a team from tests of unequal difficulty. It totals each paper with the camp's older Python module, and then selects twice: by tied ranks, and by the older scaling to each test's top score. It repeats both selections with each test left out, shows which places depend on the formula or on one test, and lists the closest decisions.
+`standings` helps the coaches of an olympiad camp choose a team from tests of unequal difficulty. It totals each paper with the camp's older Python module, and then selects twice: by tied ranks, and by the older scaling to each test's top score. It repeats both selections with each test left out, shows which places depend on the formula or on one test, and lists the closest decisions. Given the top marks, it also shows which re-marked or missed papers could change the team.
 
 ## Running it
 Building needs Python 3.11 or later and a C compiler. Ship all of out/, which includes Python.
@@ -25,9 +25,9 @@ The report begins like this, and [examples/report.txt](examples/report.txt) has 
     Emil     out       no      -        Final                 -
     Dalia    out       no      matters  -                     Geometry
 
-`--team N` is the team's size (6 by default), and `--closest N` is how many close decisions to list (5). A sheet named `-` is read from standard input. The exit code is 0 for a report, even one with an unresolved tie, 1 for a mistake in the sheet, 2 for a bad option or an unreadable file, 3 if the report couldn't be written, and 101 if the Python module breaks one of the rules that are checked on every run (below). A closed pipe, as with `| head`, ends it quietly with 141.
+`--team N` is the team's size (6 by default), and `--closest N` is how many close decisions to list (5). A sheet named `-` is read from standard input. The exit code is 0 for a report, even one with an unresolved tie, 1 for a mistake in the sheet, 2 for a bad option, an unreadable file or `--remark` without top marks, 3 if the report couldn't be written, and 101 if the Python module breaks one of the rules that are checked on every run (below). A closed pipe, as with `| head`, ends it quietly with 141.
 
-A hundred students and 12 tests take about 0.1 s. The time grows with the square of each, so 5,000 students take about 15 s. Memory stays near 20 MB unless hundreds tie at the cut: 5,000 students in just two ties take 500 MB.
+A hundred students and 12 tests take about 0.1 s. The time grows with the square of each, so 5,000 students take about 10 s. Memory stays near 20 MB unless hundreds tie at the cut: 5,000 students in just two ties take 500 MB.
 
 ## The sheet
 It's a CSV file in UTF-8, with a row for each student, and a column headed `TEST:PROBLEM` for each problem.
@@ -41,6 +41,26 @@ A mark is a whole number. For an absence with permission, write `excused` in any
 The headings alone define the tests, so **a mistyped heading makes an extra test**: `Algebar:3` is ranked by itself, with a whole test's weight. Check the tests that the standings name.
 
 One row, anywhere below the header, may be named `out of`, as in `out of,7,7,7,7`. It gives each problem's top mark, from 1 to 100, and a mark above its top is then refused. A test's full marks are the sum of its tops.
+
+## Which papers a place hangs on
+Both of these need the `out of` row. They try another total for one paper at a time, and select afresh by tied ranks, with all the tests and both tiebreaks. A student *moves* if they change between selected, unresolved and out, where no score counts as out. [src/golden/camp.txt](src/golden/camp.txt) is the example's report with top marks and `--remark 2`.
+
+**Papers to re-mark.** `--remark N` tries every paper that was sat, raised and lowered by 1 to N marks, between zero and full marks. It lists each change that moves someone whom no smaller change to that paper, in that direction, moves. One student's paper can swap two others, and a larger change can undo a smaller one.
+
+    Student  Test      Total  Re-mark  Changes to the team
+    Farah    Geometry  2      -1       Farah (out), Emil (selected)
+    Chen     Final     13     +2       Farah (out), Emil (selected)
+
+"What each place depends on" then gains a column, `Re-mark`, with the fewest marks that move each student. A place with a number there isn't secure. Re-marks of two papers at once aren't tried.
+
+**Missed papers.** With or without `--remark`, each excused paper is tried at every total, and is listed if any of them moves that student. This never affects "secure".
+
+    Student  Test  Team      Had they sat it
+    Farah    Mock  selected  0-10 out, 11-21 selected
+
+The team's section warns of each absence that did better than full marks would have, or worse than a zero.
+
+Every total that's tried is a whole selection. With `--remark 7`, 100 students, 12 tests out of 21 and 60 absences take about 2.5 s, which slow/remark_speed.py checks. Twice the students take about 15 s, and 400 take 95 s. Without `--remark`, those 100 take 0.5 s, and 800 with as high a share of absences take a minute.
 
 ## The rules
 Every report ends with these, so that they're published with the standings.
@@ -58,6 +78,7 @@ The proofs cover the runs that finish, and rely on the checks of Python's answer
 **From the sheet to the totals**
 - A mark comes only from a cell of digits, and is that number. An absence comes only from a test whose cells say `excused` at least once, and are otherwise blank.
 - Each row's papers stay with its student when the rows are sorted, and no row that was read is lost.
+- If a row is read as top marks, each is the number in its cell, no mark is above its top, and a test's full marks are their sum.
 - An excused paper becomes a missing total for that same student, and any other paper becomes the sum of its marks.
 
 **By tied ranks,** with all the tests or with one left out
@@ -72,13 +93,21 @@ The proofs cover the runs that finish, and rely on the checks of Python's answer
 - The team is never too large, and nobody is selected unless all who stand higher are.
 - Students who share a place are all selected if they all fit, and are all unresolved if there's room for only some.
 - A place depends on a test, or on the formula, exactly when changing that gains or loses the student a place, or a share in the tie for one.
-- A place is secure exactly when the student is selected in every selection. A student is picked for the table of what each place depends on exactly when they're selected or unresolved in at least one.
+- A place is secure exactly when the student is selected in every selection, and no listed re-mark moves them. A student is picked for the table of what each place depends on exactly when they're selected or unresolved in at least one, or a listed re-mark moves them.
 
 **The closest decisions**
 - Each pairs a selected student with the best who wasn't selected, or a student who is out with the last who isn't. Every such pair is found before `--closest` cuts the list, so if several students tie for one side, each of them is paired.
 - The student who is said to be ahead does stand higher, the gap is the difference between their scores, and the criterion is the first on which they differ.
 - No decision comes after one that's less close.
 - A repeat reverses a decision exactly when the other student is then ahead, or is the only one of the two with a score. That includes every repeat which gives them a place, or a share in the tie for one, that the first student doesn't get.
+
+**Re-marks and missed papers**
+- The verdicts for each total that's tried are those that a whole run would give by tied ranks, with that total entered.
+- A re-mark is listed exactly when it's of a paper that was sat, is within N marks and between zero and full marks, and moves someone whom no smaller change in that direction moves. None comes after a larger one.
+- If any re-mark of up to N marks on any one paper would move a student, then that paper is listed, the student is in the table with a `Re-mark` no larger than that change, and their place isn't secure. Their `Re-mark` is the size of a change that does move them.
+- An excused paper is listed exactly when some total from zero to full marks moves its student, and it has their verdict for each of those totals.
+- A listed paper earns a warning exactly when full marks give a worse verdict than the student has, or zero a better one.
+- Scores, places and verdicts by tied ranks follow from the totals and the team's size alone, and Python is asked only about the marks and totals. So top marks and `--remark` don't change them.
 
 **The command** makes the report from the sheet that it read and the options that were given. If it exits with 0, other than for `--help`, it has printed all of that report and nothing else.
 
@@ -91,9 +120,10 @@ Nothing is proved about the Python. If one of these checks fails, the command st
 - An excused student's older score, to the two decimals that are printed, is the same as in the repeat without that test.
 
 ## What's only tested
-- Splitting the sheet into rows and cells, trimming them, grouping the columns into tests, and refusing repeated names. Also that a valid sheet is accepted, and gets a report.
+- Splitting the sheet into rows and cells, trimming them, grouping the columns into tests, telling the `out of` row from a student's, and refusing repeated names or a second such row. Also that a valid sheet is accepted, and gets a report.
 - That the older formula's scores are the right ones, and that its places follow them. So under that formula, it's only tested that nobody stands below a student who never outscored them.
-- The report's text: putting each name and value in the right line and column, rounding, collecting the tests under "Reversed without", and counting the decisions that aren't listed.
+- The report's text: putting each name and value in the right line and column, rounding, collecting the tests under "Reversed without", joining totals into ranges, and counting the decisions that aren't listed.
 - That no closest decision is listed twice, and the order of tied students and of equally close decisions.
+- That no re-mark or missed paper is listed twice, and the order of missed papers, of warnings and of re-marks of the same size.
 
-A plain model, in src/model.tests and src/model_report.tests, shares no logic with the program. Both selections, their repeats, the closest decisions and every line of the report before its closing rules are compared with it on thousands of drawn camps. Those have up to nine students, and up to five tests of up to three problems. test/large.py runs the built program on 2,000 students.
+A plain model, in src/model.tests and src/model_report.tests, shares no logic with the program. Both selections, their repeats, the closest decisions, the re-marks, the missed papers and every line of the report before its closing rules are compared with it on thousands of drawn camps. Those have up to nine students, and up to five tests of up to three problems. test/large.py runs the built program on 2,000 students. test/enter_totals.py runs `--remark 7` on 100, and then enters totals that it lists and runs again.
