@@ -1,7 +1,7 @@
 # Notes
 
 ## Open questions
-None. The coaches have settled the six earlier ones as they were built.
+- **In what order are tied reserves called up?** The ticket "Name the reserves" numbers them as the standings list them, but the standings list tied students by name. A name would then decide who gets the team's last place, even between identical students, against rules 1 and 3. So tied reserves share a number, the choice goes to the coaches, and a tie at the Nth reserve is listed whole, which makes more than N. If the coaches want a fixed order, they have to publish another tiebreak.
 
 ## Rules that must always hold
 1. Students with identical marks and absences get identical standings.
@@ -13,6 +13,8 @@ None. The coaches have settled the six earlier ones as they were built.
 7. A blank or mistyped cell is never taken for a mark or for an absence.
 8. Each listed re-mark, and each range for a missed paper, is just what I'd get by entering that total and running again. No paper that could change the team within N marks is missing.
 9. Top marks and `--remark` never change a score, a standing or the team.
+10. No reserve is already selected, and nobody is called up before a student who stands higher.
+11. `--reserves` changes nothing else in the report.
 
 ## Other rules
 - Names of students, tests and problems are compared without regard to case, invisible characters, surrounding spaces, or the kind and number of spaces between words. A repeated student or column is refused, and so is a name with a control character.
@@ -39,3 +41,7 @@ None. The coaches have settled the six earlier ones as they were built.
 - `Re-mark` is the fewest marks, on anyone's paper, that move a student. A student who has such a number is in the table of what each place depends on, and isn't secure.
 - With top marks, each excused paper is tried at every total, and is listed if any of them moves that student. What it would do to other students isn't shown. Missed papers are listed by standings and then by test, are never re-marked, and never affect "secure".
 - The team's section ends with a warning for each missed paper on which full marks would give the student a worse verdict than they have, or a zero a better one.
+- `--reserves N` names the first N students by tied ranks who have a score and weren't selected, or as many as there are. With none, the line is `Reserves: nobody`. It needs no top marks.
+- A reserve's number is one more than the number of reserves who stand higher, so after two who share 1 comes 3. Each tied reserve has their own line, which ends `(tied, for the coaches to decide)`.
+- Students in an unresolved tie for the last place weren't selected, so they're the first reserves, and all count toward N. Those whom the coaches don't pick are called up before anyone else.
+- The reserves follow the lines about the team's places, and come before the students excused from every test and the warnings. Being a reserve isn't a verdict: no table shows it, and a change among the reserves isn't a move.
