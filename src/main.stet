@@ -4,6 +4,7 @@ import system
 import ./older
 import ./remark
 import ./report
+import ./reserves
 import ./review
 import ./sheet
 import ./team { TeamSize }
@@ -13,9 +14,10 @@ import ./team { TeamSize }
 // heading makes an extra test. A row named "out of" may give each problem's top mark.
 data Options {
   sheet: cli.FileOrDash,
-  team: TeamSize = 6,     // how many students to select
-  closest: Count = 5,     // how many of the closest decisions to list
-  remark: remark.Limit?,  // list the re-marks of up to N marks that would change the team
+  team: TeamSize = 6,         // how many students to select
+  closest: Count = 5,         // how many of the closest decisions to list
+  remark: remark.Limit?,      // list the re-marks of up to N marks that would change the team
+  reserves: reserves.Count?,  // name the first N students to call up, and any who tie with them
 }
 
 type Count = Int where it >= 1
@@ -31,17 +33,17 @@ fn read_input(file: cli.FileOrDash) -> List<u8> { io.reader_or_stdin(file.path()
 fn main() -> u8 {
   // The report is about the sheet that was read, and the options that were given. Its findings come
   // from `review.of`, which checks Python's answers against each other.
-  claim before report.write(camp, size, findings, count) {
+  claim before report.write(camp, size, findings, count, reserve_count) {
     review.is_review_of(findings, camp, size)
       and (any review.of(reviewed, _, _) returned made { reviewed == camp and made == findings })
       and (any sheet.parse(_) returned marks { older.is_totaled(marks, camp) })
       and any cli.read<Options>(_, _, _, _, _) returned options {
-        options.team == size and options.closest == count
+        options.team == size and options.closest == count and options.reserves == reserve_count
       }
   }
 
   // The totals that were tried go by the sheet's top marks, and by --remark.
-  claim before report.write(camp, size, findings, _) {
+  claim before report.write(camp, size, findings, _, _) {
     any review.of(_, _, trials) returned made {
       made == findings
         and review.has_tried(findings, camp, size, trials)
@@ -58,7 +60,7 @@ fn main() -> u8 {
 
   // An exit code of 0 means that just that report was printed, and all of it.
   claim if result == 0 {
-    every report.write(_, _, _, _) returned output { io.printed() == output.bytes }
+    every report.write(_, _, _, _, _) returned output { io.printed() == output.bytes }
   }
 
   // Only the command line's own answer, to --help, exits with 0 and no report.
@@ -76,7 +78,8 @@ fn main() -> u8 {
   trials =
     marks.full_marks.map(full_marks => review.Trials { full_marks, remark_limit: options.remark })
   camp = older.total_papers(marks)
-  output = report.write(camp, options.team, review.of(camp, options.team, trials), options.closest)
+  findings = review.of(camp, options.team, trials)
+  output = report.write(camp, options.team, findings, options.closest, options.reserves)
   io.with_stdout(add => add(output)) catch e {
     return report_error(3, "the report is incomplete: {e}")
   }

@@ -6,6 +6,7 @@ import ./fraction { Fraction }
 import ./missed
 import ./ranks
 import ./remark
+import ./reserves
 import ./review { Comparison, Review, Selection }
 import ./team { TeamSize, Verdict }
 
@@ -61,7 +62,6 @@ fn names_with(verdict: Verdict, camp: Camp, selection: Selection) -> List<Text> 
 fn team_lines(camp: Camp, selection: Selection, size: TeamSize) -> Text {
   selected = names_with(:selected, camp, selection)
   tied = names_with(:unresolved, camp, selection)
-  unranked = names_with(:unranked, camp, selection)
 
   var lines = "Selected: {list_names(selected)}\n"
   open = (size - selected.size).with_noun("place", "places")
@@ -71,11 +71,27 @@ fn team_lines(camp: Camp, selection: Selection, size: TeamSize) -> Text {
     lines.add("Unfilled: {open}, since too few students have a score\n")
   }
 
-  if not unranked.is_empty() {
-    lines.add("Excused from every test, for the coaches to consider: {list_names(unranked)}\n")
+  lines
+}
+
+fn reserve_lines(camp: Camp, selection: Selection, count: reserves.Count?) -> Text {
+  wanted = count else return ""
+  called = reserves.of(selection, wanted)
+  if called.is_empty() { return "Reserves: nobody\n" }
+
+  var lines = ""
+  for reserve in called {
+    note = if reserve.is_tied { " (tied, for the coaches to decide)" } else { "" }
+    lines.add("Reserve {reserve.number}: {camp.students[reserve.student]}{note}\n")
   }
 
   lines
+}
+
+fn unranked_line(camp: Camp, selection: Selection) -> Text {
+  unranked = names_with(:unranked, camp, selection)
+  if unranked.is_empty() { return "" }
+  "Excused from every test, for the coaches to consider: {list_names(unranked)}\n"
 }
 
 fn absence_warnings(camp: Camp, findings: Review) -> Text {
@@ -266,11 +282,20 @@ fn missed_papers(camp: Camp, now: Selection, papers: [missed.Paper]) -> Text {
   unicode.format_table(rows, [])
 }
 
-pub fn write(camp: Camp, size: TeamSize, findings: Review, decision_count: Int) -> Text {
+pub fn write(
+  camp: Camp,
+  size: TeamSize,
+  findings: Review,
+  decision_count: Int,
+  reserve_count: reserves.Count? = none,
+) -> Text {
   proved require review.is_review_of(findings, camp, size)
 
   full = findings.full
-  chosen = team_lines(camp, full.by_ranks, size) + absence_warnings(camp, findings)
+  chosen = team_lines(camp, full.by_ranks, size)
+    + reserve_lines(camp, full.by_ranks, reserve_count)
+    + unranked_line(camp, full.by_ranks)
+    + absence_warnings(camp, findings)
   var sections: List<Text> = [
     section("Team of {size} by tied ranks", chosen),
     section("What each place depends on", dependences(camp, findings)),

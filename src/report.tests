@@ -5,9 +5,14 @@ import ./older
 import ./sheet
 
 // Returns the lines of the section whose title begins with `title`.
-fn section_of(title: Str, rows: [Str], size: TeamSize) -> List<Text> {
+fn section_of(
+  title: Str,
+  rows: [Str],
+  size: TeamSize,
+  reserve_count: reserves.Count? = none,
+) -> List<Text> {
   camp = camp_of(rows)
-  whole = write(camp, size, review.of(camp, size), 2)
+  whole = write(camp, size, review.of(camp, size), 2, reserve_count)
   found = whole.split_text("\n\n").first_where(part => part.starts_with(title))
     else panic("the report has that section")
   found.lines()[2..].map(line => copy line)
@@ -36,6 +41,47 @@ test "spare places and students with no score are pointed out" {
     "Unfilled: 2 places, since too few students have a score",
     "Excused from every test, for the coaches to consider: Al",
   ]
+}
+
+test "the reserves are the next in the standings, and have a score" {
+  rows: [Str] = ["Al 1", "Bo -", "Cy 9", "Di 5"]
+  excused = "Excused from every test, for the coaches to consider: Bo"
+  expect section_of("Team", rows, 1, 1) == ["Selected: Cy", "Reserve 1: Di", excused]
+  expect section_of("Team", rows, 1, 3)
+    == ["Selected: Cy", "Reserve 1: Di", "Reserve 2: Al", excused]
+  expect section_of("Team", rows, 3, 1) == ["Selected: Cy, Di, Al", "Reserves: nobody", excused]
+}
+
+test "tied reserves share a number, and a tie isn't cut short" {
+  rows: [Str] = ["Al 9", "Bo 7", "Cy 5", "Di 5", "Ed 1"]
+  through_tie: List<Text> = [
+    "Selected: Al",
+    "Reserve 1: Bo",
+    "Reserve 2: Cy (tied, for the coaches to decide)",
+    "Reserve 2: Di (tied, for the coaches to decide)",
+  ]
+  expect section_of("Team", rows, 1, 1) == through_tie[..2]
+  expect section_of("Team", rows, 1, each(2, 3)) == through_tie
+  expect section_of("Team", rows, 1, 4) == through_tie + ["Reserve 4: Ed"]
+}
+
+test "a name doesn't order reserves who tie with different marks" {
+  expect section_of("Team", ["Al 9 9", "Bo 4 1", "Cy 1 4"], 1, 1)[1..] == [
+    "Reserve 1: Bo (tied, for the coaches to decide)",
+    "Reserve 1: Cy (tied, for the coaches to decide)",
+  ]
+}
+
+test "the reserves don't settle a tie for the last place, or pass over those who are in it" {
+  rows: [Str] = ["Al 5", "Bo 9", "Cy 5", "Di 1"]
+  through_tie: List<Text> = [
+    "Selected: Bo",
+    "UNRESOLVED, for the coaches to decide: 1 place among Al, Cy",
+    "Reserve 1: Al (tied, for the coaches to decide)",
+    "Reserve 1: Cy (tied, for the coaches to decide)",
+  ]
+  expect section_of("Team", rows, 2, each(1, 2)) == through_tie
+  expect section_of("Team", rows, 2, 3) == through_tie + ["Reserve 3: Di"]
 }
 
 // Al's one runaway result counts for much more when it's scaled than when it's ranked.
