@@ -64,6 +64,35 @@ test "a re-mark can settle a tie, and a missed paper can give a first score" wit
   expect_golden("unresolved", "--team 2 --remark 1")
 }
 
+test "the example's reserves follow its team" with scenarios {
+  team = "Selected: Amara, Bilal, Chen, Farah\n"
+  stdout = example_report.utf8_lossy().replace(team, "{team}Reserve 1: Emil\nReserve 2: Dalia\n")
+  with_tool(() => {
+    write_file("camp.csv", example_sheet)
+    expect run_command("camp.csv --team 4 --reserves 2") == CommandResult { stdout }
+  })
+}
+
+test "a tiebreak orders the reserves" with scenarios {
+  expect_golden("reserves_by_tiebreak", "--team 1 --reserves 3")
+}
+
+test "if too few students are left, those with a score are the reserves" with scenarios {
+  expect_golden("too_few_reserves", "--team 2 --reserves {each(5, Int.max_value())}")
+}
+
+test "there are no reserves if everyone with a score is selected" with scenarios {
+  (name, options) = each(
+    ("unfilled_no_reserves", "--team 3 --reserves 2"),
+    ("all_selected", "--team 2 --reserves 1"),
+  )
+  expect_golden(name, options)
+}
+
+test "the reserves come before the warnings, and a change among them isn't a move" with scenarios {
+  expect_golden("reserves_and_remarks", "--team 1 --remark 1 --reserves 2")
+}
+
 test "the command prints the model's report" (camp: Drawn, count: drawn.Seats) with scenarios {
   with_tool(() => {
     option = camp.remark_limit().map(limit => " --remark {limit}") else ""
@@ -115,6 +144,18 @@ test "--remark needs top marks, and a limit of at least 1" with scenarios {
     expect run_command("- --team 1 --remark 2", input: "student,T1:1\nAl,7\nBo,3\n")
       == CommandResult { exit_code: 2, stderr }
     expect run_command("- --remark 0", input: "student,A:1\nout of,7\nAl,7\n").exit_code == 2
+  })
+}
+
+test "--reserves has to be a whole number of at least 1" with scenarios {
+  input = "student,T1:1\nAl,7\nBo,3\n"
+  with_tool(() => {
+    for count in ["0", "-1", "1.5", "two", ""] {
+      run = run_command("- --team 1 --reserves {count}", input: input)
+      expect run.exit_code == 2 and run.stdout == ""
+    }
+
+    expect run_command("- --team 1 --reserves 0", input: input).stderr.contains("at least 1")
   })
 }
 

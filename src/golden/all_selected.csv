@@ -1,0 +1,3 @@
+student,T1:1
+Al,4
+Bo,6
