@@ -93,12 +93,20 @@ test "the reserves come before the warnings, and a change among them isn't a mov
   expect_golden("reserves_and_remarks", "--team 1 --remark 1 --reserves 2")
 }
 
-test "the command prints the model's report" (camp: Drawn, count: drawn.Seats) with scenarios {
+test "the command prints the model's report" (
+  camp: Drawn,
+  count: drawn.Seats,
+  reserve_count: drawn.Seats?,
+) with scenarios {
   with_tool(() => {
     option = camp.remark_limit().map(limit => " --remark {limit}") else ""
-    run = run_command("- --team {camp.seats} --closest {count}{option}", input: camp.sheet())
+    reserves = reserve_count.map(wanted => " --reserves {wanted}") else ""
+    run = run_command(
+      "- --team {camp.seats} --closest {count}{option}{reserves}",
+      input: camp.sheet(),
+    )
     expect run.exit_code == 0 and run.stderr == ""
-    expect model_report.lines_of(run.stdout) == model_report.expected(camp, count)
+    expect model_report.lines_of(run.stdout) == model_report.expected(camp, count, reserve_count)
   })
 }
 

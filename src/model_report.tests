@@ -43,7 +43,23 @@ fn names(selection: Selection, verdict: Verdict) -> Text {
   if students.is_empty() { "nobody" } else { students.map(own => student_name(own)).join(", ") }
 }
 
-fn team(camp: Drawn, ranked: Selection) -> List<Text> {
+// Numbers them down the standings, except that a tie shares the number at which it begins.
+fn reserves(ranked: Selection, count: Int) -> List<Text> {
+  left = model.best_first(ranked).filter(own => ranked.verdicts[own] is :unresolved | :out)
+  if left.is_empty() { return ["Reserves: nobody"] }
+
+  var lines = List<Text>()
+  for level in left.chunks_by(own => place(ranked, own)) {
+    number = lines.size + 1
+    if number > count { break }
+    ending = if level.size == 1 { "" } else { " (tied, for the coaches to decide)" }
+    for own in level { lines.push("Reserve {number}: {student_name(own)}{ending}") }
+  }
+
+  lines
+}
+
+fn team(camp: Drawn, ranked: Selection, reserve_count: Int?) -> List<Text> {
   var lines: List<Text> = [
     "Team of {camp.seats} by tied ranks",
     "Selected: {names(ranked, :selected)}",
@@ -58,6 +74,7 @@ fn team(camp: Drawn, ranked: Selection) -> List<Text> {
     lines.push("Unfilled: {places}, since too few students have a score")
   }
 
+  if reserve_count is some(count) { lines += reserves(ranked, count) }
   if ranked.verdicts.has(:unranked) {
     lines.push("Excused from every test, for the coaches to consider: {names(ranked, :unranked)}")
   }
@@ -263,11 +280,11 @@ fn standings(
   })
 }
 
-pub fn expected(camp: Drawn, decision_count: Int) -> List<Text> {
+pub fn expected(camp: Drawn, decision_count: Int, reserve_count: Int?) -> List<Text> {
   ranked = model.selections(:by_ranks, camp)
   scaled = model.selections(:by_scaling, camp)
   remarks = model.remarks(camp, ranked.full)
-  team(camp, ranked.full)
+  team(camp, ranked.full, reserve_count)
     + warnings(camp, ranked.full)
     + dependences(camp, ranked, scaled, remarks)
     + formula_changes(ranked.full, scaled.full)

@@ -189,8 +189,14 @@ fn expect_model(camps: [drawn.Drawn]) -> List<Text> {
       remark_limit: own.remark_limit(),
     })
 
-    printed = write(camp, own.seats, review.of(camp, own.seats, trials), count)
-    expect model_report.lines_of(printed) == model_report.expected(own, count)
+    findings = review.of(camp, own.seats, trials)
+    reserve_count = reserves.Count.of(at % 7)
+    printed = write(camp, own.seats, findings, count, reserve_count)
+    expect model_report.lines_of(printed) == model_report.expected(own, count, reserve_count)
+
+    // The reserves' own lines are all that the option changes, down to the spacing.
+    expect printed.lines().filter(line => not line.starts_with("Reserve"))
+      == write(camp, own.seats, findings, count).lines()
     reports.push(printed)
   }
 
@@ -204,7 +210,7 @@ test "every line of the report matches the model on two thousand camps" {
   // The camps have to reach the rarer lines too.
   for words in [
     "UNRESOLVED", "Selected: nobody", "Unfilled", "Excused from", "matters", "tiebreak 1",
-    "tiebreak 2", "Not listed",
+    "tiebreak 2", "Not listed", "Reserves: nobody", "Reserve 6", "(tied, ",
   ] {
     expect reports.count(printed => printed.contains(words)) >= 10
   }

@@ -21,7 +21,7 @@ for pair in range(PAIRS):
     rows += [[f"a{pair}"] + cells, [f"b{pair}"] + cells]
 
 report = subprocess.run(
-    [os.environ["PROGRAM"], "-", "--team", "7"],
+    [os.environ["PROGRAM"], "-", "--team", "7", "--reserves", str(2 * PAIRS)],
     input="\n".join(",".join(row) for row in rows),
     capture_output=True,
     text=True,
@@ -30,9 +30,16 @@ report = subprocess.run(
 sections = {part.splitlines()[0]: part.splitlines()[2:] for part in report.split("\n\n")}
 
 # Twins can't be separated, so an odd team has one place left over.
-selected, unresolved = sections["Team of 7 by tied ranks"]
+selected, unresolved, *reserves = sections["Team of 7 by tied ranks"]
 assert selected.count(",") == 5, selected
 assert unresolved.startswith("UNRESOLVED, for the coaches to decide: 1 place among"), unresolved
+
+# Everyone else is a reserve, and no student is called up before their twin.
+numbers = {name: number for _, number, name, *_ in map(str.split, reserves)}
+assert len(reserves) == len(numbers) == 2 * PAIRS - 6, len(reserves)
+assert all(line.endswith("(tied, for the coaches to decide)") for line in reserves)
+for pair in range(PAIRS):
+    assert numbers.get(f"a{pair}") == numbers.get(f"b{pair}"), pair
 
 for title in ["Standings by tied ranks", "Older standings, by scaling"]:
     standings = {}
