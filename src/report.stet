@@ -282,22 +282,19 @@ fn missed_papers(camp: Camp, now: Selection, papers: [missed.Paper]) -> Text {
   unicode.format_table(rows, [])
 }
 
-pub fn write(
-  camp: Camp,
-  size: TeamSize,
-  findings: Review,
-  decision_count: Int,
-  reserve_count: reserves.Count? = none,
-) -> Text {
-  proved require review.is_review_of(findings, camp, size)
+// The report is cut in two where the reserves go, within the team's section, so that neither part
+// sees --reserves.
+fn before_reserves(camp: Camp, size: TeamSize, findings: Review) -> Text {
+  section("Team of {size} by tied ranks", team_lines(camp, findings.full.by_ranks, size))
+}
+
+fn after_reserves(camp: Camp, findings: Review, decision_count: Int) -> Text {
+  proved require team.is_ordered_cut(findings.full.by_ranks.places, findings.full.by_ranks.verdicts)
 
   full = findings.full
-  chosen = team_lines(camp, full.by_ranks, size)
-    + reserve_lines(camp, full.by_ranks, reserve_count)
-    + unranked_line(camp, full.by_ranks)
-    + absence_warnings(camp, findings)
+  rest_of_team = unranked_line(camp, full.by_ranks) + absence_warnings(camp, findings)
   var sections: List<Text> = [
-    section("Team of {size} by tied ranks", chosen),
+    rest_of_team,
     section("What each place depends on", dependences(camp, findings)),
     section("Places that depend on the formula", formula_changes(camp, full)),
     section("With each test left out", left_out(camp, findings)),
@@ -319,4 +316,35 @@ pub fn write(
   ]
 
   sections.join("\n")
+}
+
+pub fn write(
+  camp: Camp,
+  size: TeamSize,
+  findings: Review,
+  decision_count: Int,
+  reserve_count: reserves.Count? = none,
+) -> Text {
+  proved require review.is_review_of(findings, camp, size)
+
+  before_reserves(camp, size, findings)
+    + reserve_lines(camp, findings.full.by_ranks, reserve_count)
+    + after_reserves(camp, findings, decision_count)
+}
+
+// The report with --reserves is the report without it, with the reserves' lines put in.
+pub proof fn reserves_change_nothing_else(
+  camp: Camp,
+  size: TeamSize,
+  findings: Review,
+  decision_count: Int,
+  count: reserves.Count,
+) {
+  require review.is_review_of(findings, camp, size)
+  claim if write(camp, size, findings, decision_count) returns plain
+      and write(camp, size, findings, decision_count, count) returns whole
+      and reserve_lines(camp, findings.full.by_ranks, count) returns added
+      and before_reserves(camp, size, findings) returns start {
+    whole.bytes == plain.bytes[..start.size] + added.bytes + plain.bytes[start.size..]
+  }
 }
