@@ -1,6 +1,6 @@
 # Selection test standings
 
-`standings` helps the coaches of an olympiad camp choose a team from tests of unequal difficulty. It totals each paper with the camp's older Python module, and then selects twice: by tied ranks, and by the older scaling to each test's top score. It repeats both selections with each test left out, shows which places depend on the formula or on one test, and lists the closest decisions. Given the top marks, it also shows which re-marked or missed papers could change the team.
+`standings` helps the coaches of an olympiad camp choose a team from tests of unequal difficulty. It totals each paper with the camp's older Python module, and then selects twice: by tied ranks, and by the older scaling to each test's top score. It repeats both selections with each test left out, shows which places depend on the formula or on one test, and lists the closest decisions. Given the top marks, it also shows which re-marked or missed papers could change the team. It can name the reserves too.
 
 ## Running it
 Building needs Python 3.11 or later and a C compiler. Ship all of out/, which includes Python.
@@ -41,6 +41,22 @@ A mark is a whole number. For an absence with permission, write `excused` in any
 The headings alone define the tests, so **a mistyped heading makes an extra test**: `Algebar:3` is ranked by itself, with a whole test's weight. Check the tests that the standings name.
 
 One row, anywhere below the header, may be named `out of`, as in `out of,7,7,7,7`. It gives each problem's top mark, from 1 to 100, and a mark above its top is then refused. A test's full marks are the sum of its tops.
+
+## Reserves
+`--reserves N` names the first N students by tied ranks who have a score and weren't selected, in the order in which they'll be called up. It needs no top marks. If there's none, the line is `Reserves: nobody`.
+
+    Selected: Amara, Bilal, Chen, Farah
+    Reserve 1: Emil
+    Reserve 2: Dalia
+
+If a selected student falls ill, call up the next reserve. Don't delete their row and run again, since that ranks every test afresh.
+
+A name never decides who is called up. Reserves who are still tied after both tiebreaks share a number, and a tie is listed whole, **even if that makes more than N.** Students in an unresolved tie for the last place are the first reserves, since those whom the coaches don't pick are next in line.
+
+    Reserve 1: Bo
+    Reserve 2: Cy (tied, for the coaches to decide)
+    Reserve 2: Di (tied, for the coaches to decide)
+    Reserve 4: Ed
 
 ## Which papers a place hangs on
 Both of these need the `out of` row. They try another total for one paper at a time, and select afresh by tied ranks, with all the tests and both tiebreaks. A student *moves* if they change between selected, unresolved and out, where no score counts as out. [src/golden/camp.txt](src/golden/camp.txt) is the example's report with top marks and `--remark 2`.
@@ -109,6 +125,12 @@ The proofs cover the runs that finish, and rely on the checks of Python's answer
 - A listed paper earns a warning exactly when full marks give a worse verdict than the student has, or zero a better one.
 - Scores, places and verdicts by tied ranks follow from the totals and the team's size alone, and Python is asked only about the marks and totals. So top marks and `--remark` don't change them.
 
+**Reserves**
+- A student is a reserve exactly when they have a score, weren't selected, and fewer than N such students stand higher. Their number is one more than that count. Nobody is listed twice, or after a student who stands lower.
+- No reserve is already selected. Whoever stands higher than a reserve is selected, or is a reserve with a lower number.
+- Whoever shares a reserve's place is a reserve too, with the same number. Just those who share a place are marked as tied.
+- The report with `--reserves` is the report without it, byte for byte, with the reserves' lines put in at one point.
+
 **The command** makes the report from the sheet that it read and the options that were given. If it exits with 0, other than for `--help`, it has printed all of that report and nothing else.
 
 ## What's checked on every run
@@ -123,7 +145,8 @@ Nothing is proved about the Python. If one of these checks fails, the command st
 - Splitting the sheet into rows and cells, trimming them, grouping the columns into tests, telling the `out of` row from a student's, and refusing repeated names or a second such row. Also that a valid sheet is accepted, and gets a report.
 - That the older formula's scores are the right ones, and that its places follow them. So under that formula, it's only tested that nobody stands below a student who never outscored them.
 - The report's text: putting each name and value in the right line and column, rounding, collecting the tests under "Reversed without", joining totals into ranges, and counting the decisions that aren't listed.
+- That the reserves' lines are made from the full selection by tied ranks, and where they come in the team's section.
 - That no closest decision is listed twice, and the order of tied students and of equally close decisions.
 - That no re-mark or missed paper is listed twice, and the order of missed papers, of warnings and of re-marks of the same size.
 
-A plain model, in src/model.tests and src/model_report.tests, shares no logic with the program. Both selections, their repeats, the closest decisions, the re-marks, the missed papers and every line of the report before its closing rules are compared with it on thousands of drawn camps. Those have up to nine students, and up to five tests of up to three problems. test/large.py runs the built program on 2,000 students. test/enter_totals.py runs `--remark 7` on 100, and then enters totals that it lists and runs again.
+A plain model, in src/model.tests and src/model_report.tests, shares no logic with the program. Both selections, their repeats, the closest decisions, the re-marks, the missed papers, the reserves and every line of the report before its closing rules are compared with it on thousands of drawn camps. Those have up to nine students, and up to five tests of up to three problems. test/large.py runs the built program on 2,000 students. test/enter_totals.py runs `--remark 7` on 100, and then enters totals that it lists and runs again.
