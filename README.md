@@ -27,7 +27,7 @@ The report begins like this, and [examples/report.txt](examples/report.txt) has 
 
 `--team N` is the team's size (6 by default), and `--closest N` is how many close decisions to list (5). A sheet named `-` is read from standard input. The exit code is 0 for a report, even one with an unresolved tie, 1 for a mistake in the sheet, 2 for a bad option, an unreadable file or `--remark` without top marks, 3 if the report couldn't be written, and 101 if the Python module breaks one of the rules that are checked on every run (below). A closed pipe, as with `| head`, ends it quietly with 141.
 
-A hundred students and 12 tests take about 0.1 s. The time grows with the square of each, so 5,000 students take about 10 s. Memory stays near 20 MB unless hundreds tie at the cut: 5,000 students in just two ties take 500 MB.
+Without top marks, a hundred students and 12 tests take about 0.1 s. The time grows with the square of each, so 5,000 students take about 10 s. Memory stays near 20 MB unless hundreds tie at the cut: 5,000 students in just two ties take 500 MB.
 
 ## The sheet
 It's a CSV file in UTF-8, with a row for each student, and a column headed `TEST:PROBLEM` for each problem.
@@ -89,49 +89,54 @@ Every report ends with these, so that they're published with the standings.
 Scores are compared as exact fractions, and are only rounded for printing.
 
 ## What's proved
-The proofs cover the runs that finish, and rely on the checks of Python's answers in the next section. They start from the cells of each row, and stop at the values that the report is laid out from. src/rules.stet states the published rules for them.
+The proofs cover the runs that finish, and rely on the checks of Python's answers in the next section. src/rules.stet states the published rules for them.
+
+The proofs start from the cells of each row, and end with the answers. **Getting every row from the file, and getting the answers onto the page, are only tested.** So "listed" below means that it's in the list which the report is meant to print.
+
+A *place* is a position in the standings. A *verdict* is selected, unresolved, out or no score. A *repeat* is the selection made again with one test left out.
 
 **From the sheet to the totals**
 - A mark comes only from a cell of digits, and is that number. An absence comes only from a test whose cells say `excused` at least once, and are otherwise blank.
-- Each row's papers stay with its student when the rows are sorted, and no row that was read is lost.
+- Once a row is read as a student's, that student is never lost, and keeps their own papers.
 - If a row is read as top marks, each is the number in its cell, no mark is above its top, and a test's full marks are their sum.
 - An excused paper becomes a missing total for that same student, and any other paper becomes the sum of its marks.
 
 **By tied ranks,** with all the tests or with one left out
 - Ranks, scores, tiebreaks and places follow the rules above.
 - Students with identical totals and absences get the same score, place and verdict.
-- An excused absence leaves a student's score and tiebreaks just as if that test had never been held.
+- An excused student's own score and tiebreaks are just as if that test had never been held. Their place can still differ, since that test counts for the others.
 - Nobody stands below a student who sat the same tests and never outscored them.
 - Students who are still tied after both tiebreaks get the same verdict.
 
 **By both formulas**
-- The full selection is made from every test, and there's one repeat for each test, which lacks just that one. The older formula's places are Python's answer for those same tests.
+- The team is chosen from every test, and each test has a repeat that lacks just that one. The older formula's places are Python's answer for those same tests.
 - The team is never too large, and nobody is selected unless all who stand higher are.
 - Students who share a place are all selected if they all fit, and are all unresolved if there's room for only some.
-- A place depends on a test, or on the formula, exactly when changing that gains or loses the student a place, or a share in the tie for one.
-- A place is secure exactly when the student is selected in every selection, and no listed re-mark moves them. A student is picked for the table of what each place depends on exactly when they're selected or unresolved in at least one, or a listed re-mark moves them.
+- A student's team place depends on a test exactly when leaving it out moves them between selected, unresolved and out. It depends on the formula exactly when changing the formula moves them.
+- A team place is secure exactly when both formulas select the student, with all the tests and in every repeat, and no listed re-mark moves them. Re-marks count only with `--remark`, and missed papers never do.
+- A student is listed under "What each place depends on" exactly when they're selected or unresolved in any of those selections, or a listed re-mark moves them.
 
 **The closest decisions**
 - Each pairs a selected student with the best who wasn't selected, or a student who is out with the last who isn't. Every such pair is found before `--closest` cuts the list, so if several students tie for one side, each of them is paired.
 - The student who is said to be ahead does stand higher, the gap is the difference between their scores, and the criterion is the first on which they differ.
 - No decision comes after one that's less close.
-- A repeat reverses a decision exactly when the other student is then ahead, or is the only one of the two with a score. That includes every repeat which gives them a place, or a share in the tie for one, that the first student doesn't get.
+- A repeat reverses a decision exactly when the other student is then ahead, or is the only one of the two with a score. That includes every repeat in which the other student gets the better verdict.
 
 **Re-marks and missed papers**
 - The verdicts for each total that's tried are those that a whole run would give by tied ranks, with that total entered.
 - A re-mark is listed exactly when it's of a paper that was sat, is within N marks and between zero and full marks, and moves someone whom no smaller change in that direction moves. None comes after a larger one.
-- If any re-mark of up to N marks on any one paper would move a student, then that paper is listed, the student is in the table with a `Re-mark` no larger than that change, and their place isn't secure. Their `Re-mark` is the size of a change that does move them.
+- If a re-mark of up to N marks on any one paper would move a student, then that paper and that student are listed, and the student isn't secure. Their `Re-mark` is the fewest marks that move them.
 - An excused paper is listed exactly when some total from zero to full marks moves its student, and it has their verdict for each of those totals.
 - A listed paper earns a warning exactly when full marks give a worse verdict than the student has, or zero a better one.
-- Scores, places and verdicts by tied ranks follow from the totals and the team's size alone, and Python is asked only about the marks and totals. So top marks and `--remark` don't change them.
+- Top marks and `--remark` play no part in the scores, the places or the team by tied ranks. Python is asked only about the marks and totals.
 
 **Reserves**
 - A student is a reserve exactly when they have a score, weren't selected, and fewer than N such students stand higher. Their number is one more than that count. Nobody is listed twice, or after a student who stands lower.
 - No reserve is already selected. Whoever stands higher than a reserve is selected, or is a reserve with a lower number.
-- Whoever shares a reserve's place is a reserve too, with the same number. Just those who share a place are marked as tied.
-- The report with `--reserves` is the report without it, byte for byte, with the reserves' lines put in at one point.
+- Whoever ties with a reserve is a reserve too, with the same number. A reserve is marked as tied exactly when they share their place.
+- `--reserves` adds its lines at one point in the report, and changes nothing else.
 
-**The command** makes the report from the sheet that it read and the options that were given. If it exits with 0, other than for `--help`, it has printed all of that report and nothing else.
+**The command** makes the report from the text that it read and the options that were given. If it exits with 0, other than for `--help`, it has printed all of that report and nothing else.
 
 ## What's checked on every run
 Nothing is proved about the Python. If one of these checks fails, the command stops with exit code 101 and prints no report.
@@ -142,10 +147,10 @@ Nothing is proved about the Python. If one of these checks fails, the command st
 - An excused student's older score, to the two decimals that are printed, is the same as in the repeat without that test.
 
 ## What's only tested
-- Splitting the sheet into rows and cells, trimming them, grouping the columns into tests, telling the `out of` row from a student's, and refusing repeated names or a second such row. Also that a valid sheet is accepted, and gets a report.
+- Reading the whole file, splitting it into rows and cells with none skipped, trimming them, grouping the columns into tests, telling the `out of` row from a student's, and refusing repeated names or a second such row. Also that a valid sheet is accepted, and gets a report.
 - That the older formula's scores are the right ones, and that its places follow them. So under that formula, it's only tested that nobody stands below a student who never outscored them.
-- The report's text: putting each name and value in the right line and column, rounding, collecting the tests under "Reversed without", joining totals into ranges, and counting the decisions that aren't listed.
-- That the reserves' lines are made from the full selection by tied ranks, and where they come in the team's section.
+- That each part of the report prints the right answer, whole and in order. For example, that the team and the reserves come from tied ranks with all the tests, that `--reserves` and `--closest` list as many as were asked for, and that `yes` is printed just for the secure places.
+- The report's text: putting each line, name and value where it belongs, rounding, collecting the tests under "Reversed without", joining totals into ranges, and counting the decisions that aren't listed.
 - That no closest decision is listed twice, and the order of tied students and of equally close decisions.
 - That no re-mark or missed paper is listed twice, and the order of missed papers, of warnings and of re-marks of the same size.
 
