@@ -146,6 +146,17 @@ test "a mark above its top exits with 1" with scenarios {
   })
 }
 
+test "a row of averages exits with 1, and can't change the team" with scenarios {
+  students = "student,A:1,B:1,C:1\nAn,6,7,4\nBo,7,0,7\nCy,5,6,3\n"
+  stderr = "standings: line 5: \"Average\" looks like a summary. "
+    + "Delete the row, or give a student's fuller name\n"
+  with_tool(() => {
+    expect run_command("- --team 1", input: students).stdout.contains("Selected: An\n")
+    expect run_command("- --team 1", input: "{students}Average,6,4,5\n")
+      == CommandResult { exit_code: 1, stderr }
+  })
+}
+
 test "--remark needs top marks, and a limit of at least 1" with scenarios {
   stderr = "standings: --remark needs the top marks, in a row named \"out of\"\n"
   with_tool(() => {
