@@ -42,6 +42,11 @@ fn is_name(name: Str) -> Bool {
   not name_key(name).is_empty() and not name.chars.any(c => c.is_unsafe_to_print())
 }
 
+// These name the rows and columns that a spreadsheet works out from the others.
+const summary_words: [Str] = ["total", "sum", "average", "mean", "median", "maximum"]
+
+fn is_summary(name: Str) -> Bool { summary_words.has(name_key(name)) }
+
 fn read_header(cells: [Text], line: Int) -> List<Columns> {
   if name_key(cells[0]) != "student" {
     fail Invalid { line, message: "the first column has to be headed \"student\"" }
@@ -254,6 +259,11 @@ pub fn parse(text: Str) -> Sheet {
   }
 
   claim if succeeds { read_row never failed }
+
+  // A summary is never scored as a student.
+  claim if succeeds {
+    every name in result.students { not is_summary(name) }
+  }
 
   // There are full marks exactly if top marks were read. They're the sums of those, and no mark is
   // above its top.

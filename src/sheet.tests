@@ -171,6 +171,31 @@ test "a name that reads as a blank is refused" (seed: u32) {
   expect refusal("student,{each("{blank}:1", "A:{blank}")}\nAl,1").contains("TEST:PROBLEM")
 }
 
+const summaries: [Str] = ["total", "sum", "average", "mean", "median", "maximum"]
+
+// These only come close to a summary word, or have one as a part.
+const not_summaries: [Str] = ["Max", "Sum Wai", "Totals", "Subtotal", "Me an", "Mean 1", "Médian"]
+
+// A spreadsheet's formulas leave all of these in a row.
+const summary_cells: [Str] = [",6,4", ",5.5,4.33", ",99,99", ",#DIV/0!,excused", ",,", ",6", ""]
+
+test "a row is refused as a summary exactly when its whole name is a summary word" (seed: u32) {
+  var rng = random.new(seed)
+  for word in summaries + not_summaries {
+    name = retyped(word, edit rng)
+    var lines: List<Text> = ["student,A:1,B:1", "An,6,7", "out of,7,7", "Bo,7,0"]
+    at = 1 + rng.below(lines.size)
+    if summaries.has(word) {
+      lines.insert(at, name + summary_cells[rng.below(summary_cells.size)])
+      expect refusal(lines.join("\n"))
+        .starts_with("{at + 1}: \"{unicode.trim(name)}\" looks like a summary. Delete the row")
+    } else {
+      lines.insert(at, "{name},6,4")
+      expect parse(lines.join("\n")).students.has(unicode.trim(name))
+    }
+  }
+}
+
 test "a damaged sheet is read or refused, without a panic" (position: u8, new_byte: u8?) {
   tops = each("", "out of,7,7,3\n")
   var input = copy "student,A:1,A:2,B:1\n\"Li, Wei\",7,0,3\n{tops}Bo,excused,,1\n".bytes
