@@ -136,7 +136,15 @@ fn check_width(cells: [Text], header: [Text], line: Int) {
 }
 
 fn read_row(cells: [Text], tests: [Columns], header: [Text], line: Int) -> Row {
-  claim if succeeds { is_row_of(result, cells, tests) }
+  claim if succeeds {
+    is_row_of(result, cells, tests) and not is_summary(result.student)
+  }
+
+  // This comes first, or the coach would be asked to mend a summary's decimals and blanks.
+  if is_summary(cells[0]) {
+    advice = "Delete the row, or give a student's fuller name"
+    fail Invalid { line, message: "\"{cells[0]}\" looks like a summary. {advice}" }
+  }
 
   check_width(cells, header, line)
   if not is_name(cells[0]) {
