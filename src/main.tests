@@ -157,6 +157,15 @@ test "a row of averages exits with 1, and can't change the team" with scenarios 
   })
 }
 
+test "a column of totals exits with 1, and can't make a place secure" with scenarios {
+  input = "student,A:1,A:Total,B:1,B:Total\nout of,7,7,7,7\nAn,5,5,2,2\nBo,4,4,1,1\n"
+  stderr = "standings: line 1: the heading \"A:Total\" looks like a summary. Delete the column\n"
+  with_tool(() => {
+    expect run_command("- --team 1 --remark 2", input: input)
+      == CommandResult { exit_code: 1, stderr }
+  })
+}
+
 test "--remark needs top marks, and a limit of at least 1" with scenarios {
   stderr = "standings: --remark needs the top marks, in a row named \"out of\"\n"
   with_tool(() => {
