@@ -47,6 +47,13 @@ const summary_words: [Str] = ["total", "sum", "average", "mean", "median", "maxi
 
 fn is_summary(name: Str) -> Bool { summary_words.has(name_key(name)) }
 
+spec fn has_no_summary(header: [Text]) -> Bool {
+  every position in 1..header.size {
+    (test, problem) = header[position].cut_last(':')
+    not is_summary(unicode.trim(test)) and not is_summary(unicode.trim(problem else ""))
+  }
+}
+
 fn read_header(cells: [Text], line: Int) -> List<Columns> {
   if name_key(cells[0]) != "student" {
     fail Invalid { line, message: "the first column has to be headed \"student\"" }
@@ -268,7 +275,8 @@ pub fn parse(text: Str) -> Sheet {
 
   claim if succeeds { read_row never failed }
 
-  // A summary is never scored as a student.
+  // A summary is never scored, as marks or as a student.
+  claim before read_row(_, _, headings, _) { has_no_summary(headings) }
   claim if succeeds {
     every name in result.students { not is_summary(name) }
   }

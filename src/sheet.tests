@@ -196,6 +196,27 @@ test "a row is refused as a summary exactly when its whole name is a summary wor
   }
 }
 
+test "a column is refused as a summary exactly when its whole test or problem is a summary word" (
+  seed: u32,
+) {
+  var rng = random.new(seed)
+  for word in summaries + not_summaries {
+    name = retyped(word, edit rng)
+    for heading in ["{name}:1", "A:{name}", "A:1:{name}", "{name}:{name}"] {
+      var headings: List<Text> = ["A:1", "B:1"]
+      headings.insert(rng.below(3), heading)
+      blank_lines = rng.below(3)
+      expect refusal("{"\n".repeat(blank_lines)}student,{headings.join(",")}\nAn,1,2,3")
+        == if summaries.has(word) {
+          "{blank_lines + 1}: the heading \"{unicode.trim(heading)}\" looks like a summary. "
+            + "Delete the column"
+        } else {
+          "accepted"
+        }
+    }
+  }
+}
+
 test "a damaged sheet is read or refused, without a panic" (position: u8, new_byte: u8?) {
   tops = each("", "out of,7,7,3\n")
   var input = copy "student,A:1,A:2,B:1\n\"Li, Wei\",7,0,3\n{tops}Bo,excused,,1\n".bytes
