@@ -15,12 +15,13 @@
 9. Top marks and `--remark` never change a score, a standing or the team.
 10. No reserve is already selected, and nobody is called up before a student who stands higher.
 11. `--reserves` changes nothing else in the report.
-12. A row named by a summary word is never scored.
+12. A row or column named by a summary word is never scored.
 
 ## Other rules
 - Names of students, tests and problems are compared without regard to case, invisible characters, surrounding spaces, or the kind and number of spaces between words. A repeated student or column is refused, and so is a name with a control character.
 - The summary words are matched as names are. A row that's named by one is refused for that, whatever its cells hold.
-- The headings alone define the tests, so a column `Algebra:Total` is one more problem.
+- A heading that isn't of the form `TEST:PROBLEM` is refused for that, even if it's a bare `Total`.
+- The headings alone define the tests, so a column `Algebra:Subtotal` is one more problem.
 - A heading is split at its last colon, so `Algebra:1:a` belongs to a test named `Algebra:1`. Write a problem's parts as `Algebra:1a`.
 - A test's columns needn't be side by side. Rows with only empty cells are skipped.
 - A mark is at most 4,294,967,295. Half marks are refused, so a camp that gives them doubles every mark.

@@ -40,7 +40,7 @@ A mark is a whole number. For an absence with permission, write `excused` in any
 
 The headings alone define the tests, so **a mistyped heading makes an extra test**: `Algebar:3` is ranked by itself, with a whole test's weight. Check the tests that the standings name.
 
-**Leave out a spreadsheet's summaries.** The *summary words* are total, sum, average, mean, median and maximum. A row whose whole name is one of them is refused, so delete it, or give a student's fuller name. `Max` and `Sum Wai` are students.
+**Leave out a spreadsheet's summaries.** The *summary words* are total, sum, average, mean, median and maximum. A row whose whole name is one of them is refused, so delete it, or give a student's fuller name. `Max` and `Sum Wai` are students. A heading whose whole test or whole problem is one of them, such as `Algebra:Total`, is refused too, so delete that column. **A summary under any other name is read as a student or as marks.**
 
 One row, anywhere below the header, may be named `out of`, as in `out of,7,7,7,7`. It gives each problem's top mark, from 1 to 100, and a mark above its top is then refused. A test's full marks are the sum of its tops.
 

@@ -55,6 +55,8 @@ spec fn has_no_summary(header: [Text]) -> Bool {
 }
 
 fn read_header(cells: [Text], line: Int) -> List<Columns> {
+  claim if succeeds { has_no_summary(cells) }
+
   if name_key(cells[0]) != "student" {
     fail Invalid { line, message: "the first column has to be headed \"student\"" }
   }
@@ -67,6 +69,11 @@ fn read_header(cells: [Text], line: Int) -> List<Columns> {
     problem = unicode.trim(after else "")
     if not is_name(test) or not is_name(problem) {
       fail Invalid { line, message: "the heading \"{heading}\" isn't of the form TEST:PROBLEM" }
+    }
+
+    if is_summary(test) or is_summary(problem) {
+      message = "the heading \"{heading}\" looks like a summary. Delete the column"
+      fail Invalid { line, message }
     }
 
     key = name_key(test)
