@@ -47,6 +47,14 @@ test "the coaches are warned of an absence that costs more than a zero" with sce
   expect_golden("worse_excused", "--team 5")
 }
 
+test "the coaches are warned of a make-up test that one student sat alone" with scenarios {
+  expect_golden("makeup", "--team 1")
+}
+
+test "a test with equal totals gets a warning, unless nobody sat it" with scenarios {
+  expect_golden("separates_nobody", "--team 1 --reserves 1")
+}
+
 test "the example shows the papers that its last place hangs on" with scenarios {
   expect_golden("camp", "--team 4 --remark 2")
 }

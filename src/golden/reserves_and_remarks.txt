@@ -3,6 +3,7 @@ Team of 1 by tied ranks
 Selected: Bo
 Reserve 1: Al
 Reserve 2: Cy
+For the coaches to consider: T2 separates nobody, so all who sat it earn 50% on it
 For the coaches to consider: Bo does better excused from T2 than with full marks
 
 What each place depends on

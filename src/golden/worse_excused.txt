@@ -1,6 +1,7 @@
 Team of 5 by tied ranks
 -----------------------
 Selected: Al, Bo, Cy, Di, Flo
+For the coaches to consider: T2 separates nobody, so all who sat it earn 50% on it
 For the coaches to consider: Ed does worse excused from T2 than with a zero
 
 What each place depends on
