@@ -82,6 +82,12 @@ fn team(camp: Drawn, ranked: Selection, reserve_count: Int?) -> List<Text> {
   lines
 }
 
+fn level_tests(camp: Drawn) -> List<Text> {
+  camp.tests().filter(test => Set.of(model.field(camp, test)).size == 1).map(test => {
+    "For the coaches to consider: {test_name(test)} separates nobody, so all who sat it earn 50% on it"
+  })
+}
+
 const worse_seats: [(Str, Str)] = [("no", "maybe"), ("no", "yes"), ("maybe", "yes")]
 
 fn warnings(camp: Drawn, ranked: Selection) -> List<Text> {
@@ -285,6 +291,7 @@ pub fn expected(camp: Drawn, decision_count: Int, reserve_count: Int?) -> List<T
   scaled = model.selections(:by_scaling, camp)
   remarks = model.remarks(camp, ranked.full)
   team(camp, ranked.full, reserve_count)
+    + level_tests(camp)
     + warnings(camp, ranked.full)
     + dependences(camp, ranked, scaled, remarks)
     + formula_changes(ranked.full, scaled.full)

@@ -209,8 +209,19 @@ test "every line of the report matches the model on two thousand camps" {
 
   // The camps have to reach the rarer lines too.
   for words in [
-    "UNRESOLVED", "Selected: nobody", "Unfilled", "Excused from", "matters", "tiebreak 1",
-    "tiebreak 2", "Not listed", "Reserves: nobody", "Reserve 6", "(tied, ",
+    "UNRESOLVED",
+    "Selected: nobody",
+    "Unfilled",
+    "Excused from",
+    "matters",
+    "tiebreak 1",
+    "tiebreak 2",
+    "Not listed",
+    "Reserves: nobody",
+    "Reserve 6",
+    "(tied, ",
+    "separates nobody",
+    "on it\nFor the coaches",
   ] {
     expect reports.count(printed => printed.contains(words)) >= 10
   }
@@ -225,6 +236,7 @@ test "every line of the report matches the model on a thousand camps with top ma
     " unresolved, ",
     "does better",
     "does worse",
+    "on it\nFor the coaches to consider: s",
     "Changes to the team",
     "None.\n\nMissed papers",
     " -4 ",
