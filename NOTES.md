@@ -16,6 +16,7 @@
 10. No reserve is already selected, and nobody is called up before a student who stands higher.
 11. `--reserves` changes nothing else in the report.
 12. A row or column named by a summary word is never scored.
+13. Every test that separates nobody gets its warning, and no other test does.
 
 ## Other rules
 - Names of students, tests and problems are compared without regard to case, invisible characters, surrounding spaces, or the kind and number of spaces between words. A repeated student or column is refused, and so is a name with a control character.
@@ -43,6 +44,7 @@
 - Re-marks are listed smallest first, then by standings, then in the sheet's order of tests, and then lowering before raising. `--closest` doesn't cut them.
 - `Re-mark` is the fewest marks, on anyone's paper, that move a student. A student who has such a number is in the table of what each place depends on, and isn't secure.
 - With top marks, each excused paper is tried at every total, and is listed if any of them moves that student. What it would do to other students isn't shown. Missed papers are listed by standings and then by test, are never re-marked, and never affect "secure".
+- A test that nobody sat gets no warning. The warnings of tests that separate nobody are in the sheet's order of tests, after the students excused from every test and before the warnings about absences.
 - The team's section ends with a warning for each missed paper on which full marks would give the student a worse verdict than they have, or a zero a better one.
 - `--reserves N` names the first N students by tied ranks who have a score and weren't selected, or as many as there are. With none, the line is `Reserves: nobody`. It needs no top marks.
 - A reserve's number is one more than the number of reserves who stand higher, so after two who share 1 comes 3. Each tied reserve has their own line, which ends `(tied, for the coaches to decide)`.

@@ -42,6 +42,10 @@ The headings alone define the tests, so **a mistyped heading makes an extra test
 
 **Leave out a spreadsheet's summaries.** The *summary words* are total, sum, average, mean, median and maximum. A row whose whole name is one of them is refused, so delete it, or give a student's fuller name. `Max` and `Sum Wai` are students. A heading whose whole test or whole problem is one of them, such as `Algebra:Total`, is refused too, so delete that column. **A summary under any other name is read as a student or as marks.**
 
+**Leave out a test that isn't marked yet, or that one student sat alone.** If all the totals on a test are equal, everyone who sat it earns 50% on it, whether for zeros or for full marks, and that can change the team. The team's section warns of each such test, with or without top marks.
+
+    For the coaches to consider: Makeup separates nobody, so all who sat it earn 50% on it
+
 One row, anywhere below the header, may be named `out of`, as in `out of,7,7,7,7`. It gives each problem's top mark, from 1 to 100, and a mark above its top is then refused. A test's full marks are the sum of its tops.
 
 ## Reserves

@@ -13,7 +13,8 @@ import ./team { TeamSize }
 // student,TST1:1,TST1:2,TST2:1 and each cell is a whole number or the word excused. A mistyped
 // heading makes an extra test. A row named "out of" may give each problem's top mark.
 // Delete any row or column named total, sum, average, mean, median or maximum. A summary under any
-// other name is read as a student or as marks.
+// other name is read as a student or as marks. Leave out a test that isn't marked yet, or that one
+// student sat alone.
 data Options {
   sheet: cli.FileOrDash,
   team: TeamSize = 6,         // how many students to select

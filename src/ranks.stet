@@ -57,6 +57,24 @@ pub fn doubled_rank(test: Test, total: Total) -> Int {
   2 * higher + level + 1
 }
 
+// Says whether somebody sat the test, and all the totals on it are equal.
+pub fn separates_nobody(test: Test) -> Bool {
+  claim result
+    == ((any total in test.totals { total is not none }) and every a in test.totals {
+      every b in test.totals { a is none or b is none or a == b }
+    })
+
+  // The warning is true: all who sat such a test earn 50% on it, whatever they wrote.
+  claim if result {
+    every student in 0..test.totals.size {
+      if rules.on_test(test, student) is some(own) { 2 * own.earned == own.available }
+    }
+  }
+
+  first = test.totals.find_where(total => total is not none) else return false
+  test.totals.all(total => total is none or total == test.totals[first])
+}
+
 // Returns none for an excused absence.
 fn merit_on(test: Test, field: [Total], student: Size) -> Merit? {
   proved require is_field_of(field, test)

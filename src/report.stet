@@ -94,6 +94,17 @@ fn unranked_line(camp: Camp, selection: Selection) -> Text {
   "Excused from every test, for the coaches to consider: {list_names(unranked)}\n"
 }
 
+fn test_warnings(camp: Camp) -> Text {
+  var lines = ""
+  for test in camp.tests {
+    if not ranks.separates_nobody(test) { continue }
+    lines.add("For the coaches to consider: {test.name} separates nobody, ")
+    lines.add("so all who sat it earn 50% on it\n")
+  }
+
+  lines
+}
+
 fn absence_warnings(camp: Camp, findings: Review) -> Text {
   papers = findings.missed else return ""
   var lines = ""
@@ -292,7 +303,8 @@ fn after_reserves(camp: Camp, findings: Review, decision_count: Int) -> Text {
   proved require team.is_ordered_cut(findings.full.by_ranks.places, findings.full.by_ranks.verdicts)
 
   full = findings.full
-  rest_of_team = unranked_line(camp, full.by_ranks) + absence_warnings(camp, findings)
+  rest_of_team =
+    unranked_line(camp, full.by_ranks) + test_warnings(camp) + absence_warnings(camp, findings)
   var sections: List<Text> = [
     rest_of_team,
     section("What each place depends on", dependences(camp, findings)),

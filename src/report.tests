@@ -31,8 +31,11 @@ test "the standings show totals, ranks and scores" {
 test "a tie for the last place goes to the coaches" {
   expect section_of("Team", ["Al 5", "Bo 9", "Cy 5", "Di 1"], 2)
     == ["Selected: Bo", "UNRESOLVED, for the coaches to decide: 1 place among Al, Cy"]
-  expect section_of("Team", ["Al 5", "Li,Wei 5", "Zo 5"], 2)
-    == ["Selected: nobody", "UNRESOLVED, for the coaches to decide: 2 places among Al; Li,Wei; Zo"]
+  expect section_of("Team", ["Al 5", "Li,Wei 5", "Zo 5"], 2) == [
+    "Selected: nobody",
+    "UNRESOLVED, for the coaches to decide: 2 places among Al; Li,Wei; Zo",
+    "For the coaches to consider: T1 separates nobody, so all who sat it earn 50% on it",
+  ]
 }
 
 test "spare places and students with no score are pointed out" {
@@ -40,6 +43,7 @@ test "spare places and students with no score are pointed out" {
     "Selected: Bo",
     "Unfilled: 2 places, since too few students have a score",
     "Excused from every test, for the coaches to consider: Al",
+    "For the coaches to consider: T1 separates nobody, so all who sat it earn 50% on it",
   ]
 }
 
