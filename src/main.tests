@@ -101,6 +101,14 @@ test "the reserves come before the warnings, and a change among them isn't a mov
   expect_golden("reserves_and_remarks", "--team 1 --remark 1 --reserves 2")
 }
 
+test "the places that an unresolved tie will fill don't use up the reserves" with scenarios {
+  (name, options) = each(
+    ("reserves_below_tie", "--team 3 --reserves 3"),
+    ("tied_reserves_below_tie", "--team 2 --reserves 2"),
+  )
+  expect_golden(name, options)
+}
+
 test "the command prints the model's report" (
   camp: Drawn,
   count: drawn.Seats,
