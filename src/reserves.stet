@@ -1,6 +1,6 @@
 // Finds whom to call up, from the published standings, when a selected student can't go.
 import ./review { Selection, is_marked }
-import ./team
+import ./team { TeamSize }
 
 pub type Count = Int where it >= 1
 
@@ -120,5 +120,29 @@ pub proof fn nobody_is_passed_over(made: Selection, count: Count, reserve: Reser
       and called.has(reserve)
       and is_level_with(made, student, reserve.student) {
     called.has(Reserve { student, number: reserve.number, is_tied: true })
+  }
+}
+
+spec fn is_called(called: [Reserve], student: Int) -> Bool {
+  any reserve in called { reserve.student == student }
+}
+
+// What the coaches rely on. `is_going` says who is on the team once they've settled any tie, in any
+// way. Then `count` of the listed reserves remain, or else nobody with a score is left out.
+pub proof fn enough_remain(made: Selection, size: TeamSize, count: Count, is_going: [Bool]) {
+  require team.is_cut(made.places, size, made.verdicts)
+  require team.is_ordered_cut(made.places, made.verdicts)
+  require is_going.size == made.places.size and is_going.count(own => own) <= size
+  require every student, own in is_going {
+    if is_marked(made, student, :selected) { own }
+  }
+
+  claim if of(made, count) returns called {
+    range_list(0, is_going.size)
+          .count(student => is_called(called, student) and not is_going[student])
+        >= count
+      or every student, place in made.places {
+        place is none or is_going[student] or is_called(called, student)
+      }
   }
 }
