@@ -1,7 +1,7 @@
 # Notes
 
 ## Open questions
-- **In what order are tied reserves called up?** The ticket "Name the reserves" numbers them as the standings list them, but the standings list tied students by name. A name would then decide who gets the team's last place, even between identical students, against rules 1 and 3. So tied reserves share a number, the choice goes to the coaches, and a tie at the Nth reserve is listed whole, which makes more than N. If the coaches want a fixed order, they have to publish another tiebreak.
+None.
 
 ## Rules that must always hold
 1. Students with identical marks and absences get identical standings.
@@ -17,6 +17,7 @@
 11. `--reserves` changes nothing else in the report.
 12. A row or column named by a summary word is never scored.
 13. Every test that separates nobody gets its warning, and no other test does.
+14. However the coaches settle an unresolved tie, at least N listed reserves remain, or else every remaining student with a score is listed.
 
 ## Other rules
 - Names of students, tests and problems are compared without regard to case, invisible characters, surrounding spaces, or the kind and number of spaces between words. A repeated student or column is refused, and so is a name with a control character.
@@ -46,7 +47,7 @@
 - With top marks, each excused paper is tried at every total, and is listed if any of them moves that student. What it would do to other students isn't shown. Missed papers are listed by standings and then by test, are never re-marked, and never affect "secure".
 - A test that nobody sat gets no warning. The warnings of tests that separate nobody are in the sheet's order of tests, after the students excused from every test and before the warnings about absences.
 - The team's section ends with a warning for each missed paper on which full marks would give the student a worse verdict than they have, or a zero a better one.
-- `--reserves N` names the first N students by tied ranks who have a score and weren't selected, or as many as there are. With none, the line is `Reserves: nobody`. It needs no top marks.
+- `--reserves N` lists every student who has a score, wasn't selected and has a number of at most N. With none, the line is `Reserves: nobody`. It needs no top marks.
 - A reserve's number is one more than the number of reserves who stand higher, so after two who share 1 comes 3. Each tied reserve has their own line, which ends `(tied, for the coaches to decide)`.
-- Students in an unresolved tie for the last place weren't selected, so they're the first reserves, and all count toward N. Those whom the coaches don't pick are called up before anyone else.
+- Students in an unresolved tie for the last place weren't selected, so they're all Reserve 1. Everyone below them has a number that's lower by the open places that the tie will fill. Those whom the coaches don't pick are called up before anyone else.
 - The reserves follow the lines about the team's places, and come before the students excused from every test and the warnings. Being a reserve isn't a verdict: no table shows it, and a change among the reserves isn't a move.

@@ -57,12 +57,22 @@ One row, anywhere below the header, may be named `out of`, as in `out of,7,7,7,7
 
 If a selected student falls ill, call up the next reserve. Don't delete their row and run again, since that ranks every test afresh.
 
-A name never decides who is called up. Reserves who are still tied after both tiebreaks share a number, and a tie is listed whole, **even if that makes more than N.** Students in an unresolved tie for the last place are the first reserves, since those whom the coaches don't pick are next in line.
+A name never decides who is called up. Reserves who are still tied after both tiebreaks share a number, and a tie is listed whole, **even if that makes more than N.** There's no further tiebreak.
 
     Reserve 1: Bo
     Reserve 2: Cy (tied, for the coaches to decide)
     Reserve 2: Di (tied, for the coaches to decide)
     Reserve 4: Ed
+
+Students in an unresolved tie for the last place are all Reserve 1, since those whom the coaches don't pick are next in line. The numbers below them don't count the places that the tie will fill, and everyone whose number is at most N is listed. So N reserves remain once it's settled, if there are that many. This is `--team 3 --reserves 3`:
+
+    Selected: An
+    UNRESOLVED, for the coaches to decide: 2 places among Bo, Cy, Di
+    Reserve 1: Bo (tied, for the coaches to decide)
+    Reserve 1: Cy (tied, for the coaches to decide)
+    Reserve 1: Di (tied, for the coaches to decide)
+    Reserve 2: Ed
+    Reserve 3: Fa
 
 ## Which papers a place hangs on
 Both of these need the `out of` row. They try another total for one paper at a time, and select afresh by tied ranks, with all the tests and both tiebreaks. A student *moves* if they change between selected, unresolved and out, where no score counts as out. [src/golden/camp.txt](src/golden/camp.txt) is the example's report with top marks and `--remark 2`.
@@ -137,7 +147,8 @@ A *place* is a position in the standings. A *verdict* is selected, unresolved, o
 - Top marks and `--remark` play no part in the scores, the places or the team by tied ranks. Python is asked only about the marks and totals.
 
 **Reserves**
-- A student is a reserve exactly when they have a score, weren't selected, and fewer than N such students stand higher. Their number is one more than that count. Nobody is listed twice, or after a student who stands lower.
+- A student is a reserve exactly when they have a score, weren't selected, and have a number of at most N. That's 1 in an unresolved tie. Otherwise it's one more than the count of such students who stand higher, less the places that an unresolved tie will fill. Nobody is listed twice, or after a student who stands lower.
+- However the coaches settle an unresolved tie, at least N listed reserves remain, or else every remaining student with a score is listed.
 - No reserve is already selected. Whoever stands higher than a reserve is selected, or is a reserve with a lower number.
 - Whoever ties with a reserve is a reserve too, with the same number. A reserve is marked as tied exactly when they share their place.
 - `--reserves` adds its lines at one point in the report, and changes nothing else.

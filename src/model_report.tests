@@ -44,13 +44,14 @@ fn names(selection: Selection, verdict: Verdict) -> Text {
 }
 
 // Numbers them down the standings, except that a tie shares the number at which it begins.
-fn reserves(ranked: Selection, count: Int) -> List<Text> {
+// Those who will take the `spare` places aren't counted for anyone below them.
+fn reserves(ranked: Selection, spare: Int, count: Int) -> List<Text> {
   left = model.best_first(ranked).filter(own => ranked.verdicts[own] is :unresolved | :out)
   if left.is_empty() { return ["Reserves: nobody"] }
 
   var lines = List<Text>()
   for level in left.chunks_by(own => place(ranked, own)) {
-    number = lines.size + 1
+    number = if lines.is_empty() { 1 } else { lines.size - spare + 1 }
     if number > count { break }
     ending = if level.size == 1 { "" } else { " (tied, for the coaches to decide)" }
     for own in level { lines.push("Reserve {number}: {student_name(own)}{ending}") }
@@ -74,7 +75,7 @@ fn team(camp: Drawn, ranked: Selection, reserve_count: Int?) -> List<Text> {
     lines.push("Unfilled: {places}, since too few students have a score")
   }
 
-  if reserve_count is some(count) { lines += reserves(ranked, count) }
+  if reserve_count is some(count) { lines += reserves(ranked, spare, count) }
   if ranked.verdicts.has(:unranked) {
     lines.push("Excused from every test, for the coaches to consider: {names(ranked, :unranked)}")
   }

@@ -74,9 +74,9 @@ fn team_lines(camp: Camp, selection: Selection, size: TeamSize) -> Text {
   lines
 }
 
-fn reserve_lines(camp: Camp, selection: Selection, count: reserves.Count?) -> Text {
+fn reserve_lines(camp: Camp, selection: Selection, size: TeamSize, count: reserves.Count?) -> Text {
   wanted = count else return ""
-  called = reserves.of(selection, wanted)
+  called = reserves.of(selection, size, wanted)
   if called.is_empty() { return "Reserves: nobody\n" }
 
   var lines = ""
@@ -340,7 +340,7 @@ pub fn write(
   proved require review.is_review_of(findings, camp, size)
 
   before_reserves(camp, size, findings)
-    + reserve_lines(camp, findings.full.by_ranks, reserve_count)
+    + reserve_lines(camp, findings.full.by_ranks, size, reserve_count)
     + after_reserves(camp, findings, decision_count)
 }
 
@@ -355,7 +355,7 @@ pub proof fn reserves_change_nothing_else(
   require review.is_review_of(findings, camp, size)
   claim if write(camp, size, findings, decision_count) returns plain
       and write(camp, size, findings, decision_count, count) returns whole
-      and reserve_lines(camp, findings.full.by_ranks, count) returns added
+      and reserve_lines(camp, findings.full.by_ranks, size, count) returns added
       and before_reserves(camp, size, findings) returns start {
     whole.bytes == plain.bytes[..start.size] + added.bytes + plain.bytes[start.size..]
   }

@@ -84,8 +84,8 @@ test "the reserves don't settle a tie for the last place, or pass over those who
     "Reserve 1: Al (tied, for the coaches to decide)",
     "Reserve 1: Cy (tied, for the coaches to decide)",
   ]
-  expect section_of("Team", rows, 2, each(1, 2)) == through_tie
-  expect section_of("Team", rows, 2, 3) == through_tie + ["Reserve 3: Di"]
+  expect section_of("Team", rows, 2, 1) == through_tie
+  expect section_of("Team", rows, 2, each(2, 3)) == through_tie + ["Reserve 2: Di"]
 }
 
 // Al's one runaway result counts for much more when it's scaled than when it's ranked.

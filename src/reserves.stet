@@ -20,29 +20,45 @@ spec fn is_level_with(made: Selection, a: Int, b: Int) -> Bool {
   a != b and made.places.get(a) == made.places.get(b)
 }
 
-spec fn turn(made: Selection, student: Int) -> Int {
-  1 + range_list(0, made.places.size)
+spec fn waiting_ahead(made: Selection, student: Int) -> Int {
+  range_list(0, made.places.size)
     .count(other => is_waiting(made, other) and stands_higher(made, other, student))
 }
 
-spec fn is_true(reserve: Reserve, made: Selection) -> Bool {
-  reserve.number == turn(made, reserve.student)
+// The places that an unresolved tie will fill.
+spec fn open_places(made: Selection, size: Int) -> Int {
+  if made.verdicts.has(:unresolved) {
+    size - made.verdicts.count(own => own == :selected)
+  } else {
+    0
+  }
+}
+
+spec fn turn(made: Selection, size: Int, student: Int) -> Int {
+  if is_marked(made, student, :unresolved) { return 1 }
+  1 + waiting_ahead(made, student) - open_places(made, size)
+}
+
+spec fn is_true(reserve: Reserve, made: Selection, size: Int) -> Bool {
+  reserve.number == turn(made, size, reserve.student)
     and reserve.is_tied
       == any other in 0..made.places.size { is_level_with(made, other, reserve.student) }
 }
 
-spec fn is_list_of(called: [Reserve], made: Selection, count: Int) -> Bool {
+spec fn is_list_of(called: [Reserve], made: Selection, size: Int, count: Int) -> Bool {
   (every reserve in called {
-    reserve.student < made.places.size and is_true(reserve, made)
+    reserve.student < made.places.size and is_true(reserve, made, size)
   })
     and every student in 0..made.places.size {
       (any reserve in called { reserve.student == student })
-        == (is_waiting(made, student) and turn(made, student) <= count)
+        == (is_waiting(made, student) and turn(made, size, student) <= count)
     }
 }
 
-fn number(made: Selection, student: Size) -> Int {
-  claim result == turn(made, student)
+fn number(made: Selection, size: TeamSize, student: Size) -> Int {
+  claim result == turn(made, size, student)
+
+  if made.verdicts[student] == :unresolved { return 1 }
 
   place = made.places[student] else panic("a reserve has a score")
   var ahead = 0
@@ -52,24 +68,27 @@ fn number(made: Selection, student: Size) -> Int {
     }
   }
 
+  // Some of those who are tied will join the team, and won't be waiting then.
+  if made.verdicts.has(:unresolved) { ahead -= size - made.verdicts.count(own => own == :selected) }
+
   ahead + 1
 }
 
-fn as_reserve(made: Selection, student: Size) -> Reserve {
-  claim result.student == student and is_true(result, made)
+fn as_reserve(made: Selection, size: TeamSize, student: Size) -> Reserve {
+  claim result.student == student and is_true(result, made, size)
 
   var is_tied = false
   for other, place in made.places {
     if other != student and place == made.places[student] { is_tied = true }
   }
 
-  Reserve { student, number: number(made, student), is_tied }
+  Reserve { student, number: number(made, size, student), is_tied }
 }
 
-fn students_to_call(made: Selection, count: Count) -> List<Size> {
+fn students_to_call(made: Selection, size: TeamSize, count: Count) -> List<Size> {
   claim team.is_best_first(result, made.places)
   claim every student in 0..made.places.size {
-    result.has(student) == (is_waiting(made, student) and turn(made, student) <= count)
+    result.has(student) == (is_waiting(made, student) and turn(made, size, student) <= count)
   }
 
   claim every later in 0..result.size {
@@ -77,14 +96,14 @@ fn students_to_call(made: Selection, count: Count) -> List<Size> {
   }
 
   team.in_order(made.places).filter(student => {
-    made.verdicts[student] is :unresolved | :out and number(made, student) <= count
+    made.verdicts[student] is :unresolved | :out and number(made, size, student) <= count
   })
 }
 
-// Lists the first `count` students who have a score and weren't selected, best first, and all who
-// tie with the last of those.
-pub fn of(made: Selection, count: Count) -> List<Reserve> {
-  claim is_list_of(result, made, count)
+// Lists the students who have a score, weren't selected and have a number of at most `count`, best
+// first.
+pub fn of(made: Selection, size: TeamSize, count: Count) -> List<Reserve> {
+  claim is_list_of(result, made, size, count)
 
   // Nobody is listed twice, or after a student who stands lower.
   claim every later in 0..result.size {
@@ -94,21 +113,55 @@ pub fn of(made: Selection, count: Count) -> List<Reserve> {
     }
   }
 
-  students_to_call(made, count).map(student => as_reserve(made, student))
+  students_to_call(made, size, count).map(student => as_reserve(made, size, student))
+}
+
+// All who are selected stand higher than a student who is waiting.
+proof fn split_those_ahead(made: Selection, student: Int) {
+  require team.is_ordered_cut(made.places, made.verdicts) and is_waiting(made, student)
+  claim if made.places[student] is some(place) {
+    made.places.count(other => other is some(rival) and rival < place)
+      == made.verdicts.count(own => own == :selected) + waiting_ahead(made, student)
+  }
+
+  spec everyone = range_list(0, made.places.size)
+  prove made.verdicts.count(own => own == :selected)
+    == everyone.count(other => is_marked(made, other, :selected))
+  prove everyone.count(other => stands_higher(made, other, student))
+    == everyone.count(other => is_marked(made, other, :selected)) + waiting_ahead(made, student)
+}
+
+// An unresolved tie has more students than places, so whoever is below it comes after Reserve 1.
+proof fn turns_follow_places(made: Selection, size: Int, a: Int, b: Int) {
+  require team.is_cut(made.places, size, made.verdicts)
+  require team.is_ordered_cut(made.places, made.verdicts)
+  require is_waiting(made, a) and is_waiting(made, b)
+  claim if stands_higher(made, a, b) { turn(made, size, a) < turn(made, size, b) }
+  claim if is_level_with(made, a, b) { turn(made, size, a) == turn(made, size, b) }
+
+  split_those_ahead(made, a)
+  split_those_ahead(made, b)
 }
 
 // What the students rely on, for any reserve and any other student.
-pub proof fn nobody_is_passed_over(made: Selection, count: Count, reserve: Reserve, student: Size) {
+pub proof fn nobody_is_passed_over(
+  made: Selection,
+  size: TeamSize,
+  count: Count,
+  reserve: Reserve,
+  student: Size,
+) {
+  require team.is_cut(made.places, size, made.verdicts)
   require team.is_ordered_cut(made.places, made.verdicts) and student < made.places.size
 
   // A reserve has a score, and isn't on the team already.
-  claim if of(made, count) returns called and called.has(reserve) {
+  claim if of(made, size, count) returns called and called.has(reserve) {
     made.places.get(reserve.student) is some(some(_))
       and not is_marked(made, reserve.student, :selected)
   }
 
   // Whoever stands higher is on the team, or is called up first.
-  claim if of(made, count) returns called
+  claim if of(made, size, count) returns called
       and called.has(reserve)
       and stands_higher(made, student, reserve.student) {
     is_marked(made, student, :selected)
@@ -116,10 +169,14 @@ pub proof fn nobody_is_passed_over(made: Selection, count: Count, reserve: Reser
   }
 
   // No tie is settled, whether by the numbers or by where the list ends.
-  claim if of(made, count) returns called
+  claim if of(made, size, count) returns called
       and called.has(reserve)
       and is_level_with(made, student, reserve.student) {
     called.has(Reserve { student, number: reserve.number, is_tied: true })
+  }
+
+  if is_waiting(made, student) and is_waiting(made, reserve.student) {
+    turns_follow_places(made, size, student, reserve.student)
   }
 }
 
@@ -127,17 +184,57 @@ spec fn is_called(called: [Reserve], student: Int) -> Bool {
   any reserve in called { reserve.student == student }
 }
 
-// What the coaches rely on. `is_going` says who is on the team once they've settled any tie, in any
-// way. Then `count` of the listed reserves remain, or else nobody with a score is left out.
+// `is_going` says who is on the team, once the coaches have filled any open places from the tie.
+spec fn is_settled(is_going: [Bool], made: Selection, size: Int) -> Bool {
+  is_going.size == made.places.size
+    and is_going.count(own => own) <= size
+    and every student, own in is_going {
+      is_marked(made, student, :unresolved) or own == is_marked(made, student, :selected)
+    }
+}
+
+spec fn remain_through(made: Selection, size: Int, is_going: [Bool], last_turn: Int) -> Int {
+  range_list(0, made.places.size).count(student => {
+    is_waiting(made, student) and turn(made, size, student) <= last_turn and not is_going[student]
+  })
+}
+
+// Take the best student whose number is too high. All who are waiting above them are listed, and
+// the tie takes no more of those than it has places.
+proof fn enough_above(made: Selection, size: Int, count: Int, is_going: [Bool], student: Int) {
+  require team.is_cut(made.places, size, made.verdicts)
+  require team.is_ordered_cut(made.places, made.verdicts)
+  require is_settled(is_going, made, size)
+  require is_waiting(made, student) and turn(made, size, student) > count >= 1
+  claim remain_through(made, size, is_going, count) >= count
+  decreases waiting_ahead(made, student)
+
+  spec everyone = range_list(0, made.places.size)
+  spec higher = everyone.find_where(other => {
+    is_waiting(made, other)
+      and stands_higher(made, other, student)
+      and turn(made, size, other) > count
+  })
+
+  if higher is some(other) {
+    enough_above(made, size, count, is_going, other)
+  } else {
+    spec picked = everyone.count(other => is_marked(made, other, :unresolved) and is_going[other])
+    prove made.verdicts.count(own => own == :selected)
+      == everyone.count(other => is_marked(made, other, :selected))
+    prove is_going.count(own => own) == everyone.count(other => is_going[other])
+    prove picked <= open_places(made, size)
+    prove waiting_ahead(made, student) <= remain_through(made, size, is_going, count) + picked
+  }
+}
+
+// What the coaches rely on. However they settle a tie for the last place, `count` of the listed
+// reserves remain, or else nobody with a score is left out.
 pub proof fn enough_remain(made: Selection, size: TeamSize, count: Count, is_going: [Bool]) {
   require team.is_cut(made.places, size, made.verdicts)
   require team.is_ordered_cut(made.places, made.verdicts)
-  require is_going.size == made.places.size and is_going.count(own => own) <= size
-  require every student, own in is_going {
-    if is_marked(made, student, :selected) { own }
-  }
-
-  claim if of(made, count) returns called {
+  require is_settled(is_going, made, size)
+  claim if of(made, size, count) returns called {
     range_list(0, is_going.size)
           .count(student => is_called(called, student) and not is_going[student])
         >= count
@@ -145,4 +242,8 @@ pub proof fn enough_remain(made: Selection, size: TeamSize, count: Count, is_goi
         place is none or is_going[student] or is_called(called, student)
       }
   }
+
+  spec unlisted = range_list(0, made.places.size)
+    .find_where(student => is_waiting(made, student) and turn(made, size, student) > count)
+  if unlisted is some(student) { enough_above(made, size, count, is_going, student) }
 }

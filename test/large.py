@@ -41,6 +41,9 @@ assert all(line.endswith("(tied, for the coaches to decide)") for line in reserv
 for pair in range(PAIRS):
     assert numbers.get(f"a{pair}") == numbers.get(f"b{pair}"), pair
 
+# One of the first two will join the team, so the pairs below them are numbered 2, 4 and so on.
+assert list(numbers.values())[:6] == ["1:", "1:", "2:", "2:", "4:", "4:"], reserves[:6]
+
 for title in ["Standings by tied ranks", "Older standings, by scaling"]:
     standings = {}
     for line in sections[title][-2 * PAIRS :]:
