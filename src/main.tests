@@ -154,6 +154,17 @@ test "a bad sheet exits with 1, and prints no report" with scenarios {
   })
 }
 
+test "a student can't take two places by two kinds of apostrophe" with scenarios {
+  with_tool(() => {
+    expect run_command("- --team 2", input: "student,A:1\nO'Neil,7\nO’Neil,7\nBo,3\n")
+      == CommandResult { exit_code: 1, stderr: "standings: line 3: O’Neil already has a row\n" }
+  })
+}
+
+test "an apostrophe doesn't split a test in two, and names print as typed" with scenarios {
+  expect_golden("apostrophes", "--team 2")
+}
+
 test "a mark above its top exits with 1" with scenarios {
   input = "student,T1:1,T1:2\nAl,7,7\nBo,77,0\nCy,3,0\nout of,7,7\n"
   stderr = "standings: line 3: Bo has 77 for T1:1, which is out of 7\n"
