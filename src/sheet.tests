@@ -120,6 +120,8 @@ test "an invisible character doesn't give a student a second row, or a blank a n
 
 const spaces: [Str] = [" ", "  ", "\u{a0}", "\u{2009}", "\u{202f}", "\u{3000}", " \u{200b} "]
 
+const apostrophes: [Str] = ["'", "\u{2019}", "\u{2018}", "\u{2bc}"]
+
 const invisible: [Str] = [
   "\u{ad}",
   "\u{34f}",
@@ -139,6 +141,8 @@ fn retyped(name: Str, edit rng: random.Rng) -> Text {
     if rng.below(4) == 0 { text.add(invisible[rng.below(invisible.size)]) }
     if c == ' ' {
       text.add(spaces[rng.below(spaces.size)])
+    } else if c == '\'' {
+      text.add(apostrophes[rng.below(apostrophes.size)])
     } else {
       text.push_char(if rng.below(2) == 0 { c } else { unicode.upper_char(c) })
     }
@@ -148,7 +152,10 @@ fn retyped(name: Str, edit rng: random.Rng) -> Text {
 }
 
 // These all read differently, though some only just.
-const names: [Str] = ["Li Wei", "LiWei", "Li-Wei", "Zoë", "Zoe", "Day 1 1", "Day 11", "李 伟"]
+const names: [Str] = [
+  "Li Wei", "LiWei", "Li-Wei", "Zoë", "Zoe", "Day 1 1", "Day 11", "李 伟", "O'Neil", "ONeil",
+  "O Neil", "O`Neil", "'t Hart's",
+]
 
 test "two names are the same exactly when they read the same" (seed: u32) {
   var rng = random.new(seed)
@@ -162,6 +169,17 @@ test "two names are the same exactly when they read the same" (seed: u32) {
       expect parse("student,{a}:1,{b}:2\nAl,1,2").tests.size == if is_same { 1 } else { 2 }
     }
   }
+}
+
+test "how names are typed doesn't change the students' order" (seed: u32) {
+  var rng = random.new(seed)
+  var plain = "student,A:1", again = "student,A:1"
+  for mark, name in names {
+    plain.add("\n{name},{mark}")
+    again.add("\n{retyped(name, edit rng)},{mark}")
+  }
+
+  expect parse(again).tests == parse(plain).tests
 }
 
 test "a name that reads as a blank is refused" (seed: u32) {
