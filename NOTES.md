@@ -20,7 +20,7 @@ None.
 14. However the coaches settle an unresolved tie, at least N listed reserves remain, or else every remaining student with a score is listed.
 
 ## Other rules
-- Names of students, tests and problems are compared without regard to case, invisible characters, surrounding spaces, or the kind and number of spaces between words. A repeated student or column is refused, and so is a name with a control character.
+- Names of students, tests and problems are compared and ordered without regard to case, invisible characters, the kind of apostrophe, surrounding spaces, or the kind and number of spaces between words. A repeated student or column is refused, and so is a name with a control character.
 - The summary words are matched as names are. A row that's named by one is refused for that, whatever its cells hold.
 - A heading that isn't of the form `TEST:PROBLEM` is refused for that, even if it's a bare `Total`.
 - The headings alone define the tests, so a column `Algebra:Subtotal` is one more problem.

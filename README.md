@@ -40,6 +40,8 @@ A mark is a whole number. For an absence with permission, write `excused` in any
 
 The headings alone define the tests, so **a mistyped heading makes an extra test**: `Algebar:3` is ranked by itself, with a whole test's weight. Check the tests that the standings name.
 
+In the names of students, tests and problems, `’`, `‘` and `ʼ` count as `'`, so a row for `O’Neil` after one for `O'Neil` is refused as a repeat. Names still print as typed. **Other spellings, such as `ONeil`, are different names.**
+
 **Leave out a spreadsheet's summaries.** The *summary words* are total, sum, average, mean, median and maximum. A row whose whole name is one of them is refused, so delete it, or give a student's fuller name. `Max` and `Sum Wai` are students. A heading whose whole test or whole problem is one of them, such as `Algebra:Total`, is refused too, so delete that column. **A summary under any other name is read as a student or as marks.**
 
 **Leave out a test that isn't marked yet, or that one student sat alone.** If all the totals on a test are equal, everyone who sat it earns 50% on it, whether for zeros or for full marks, and that can change the team. The team's section warns of each such test, with or without top marks.

@@ -14,7 +14,8 @@ import ./team { TeamSize }
 // heading makes an extra test. A row named "out of" may give each problem's top mark.
 // Delete any row or column named total, sum, average, mean, median or maximum. A summary under any
 // other name is read as a student or as marks. Leave out a test that isn't marked yet, or that one
-// student sat alone.
+// student sat alone. Curly and straight apostrophes match, but other spellings, such as ONeil for
+// O'Neil, are different names.
 data Options {
   sheet: cli.FileOrDash,
   team: TeamSize = 6,         // how many students to select

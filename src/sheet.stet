@@ -27,15 +27,19 @@ pub data Invalid { line: Int, message: Text }
 data Columns { test: Text, positions: List<Size> }
 data Row { line: Int, student: Text, papers: List<Paper> }
 
-// Names have the same key if they differ only in case, in spacing or in invisible characters, which
-// a pasted name often has.
+// Names have the same key if they differ only in case, in spacing, in the kind of apostrophe or in
+// invisible characters, which a pasted name often has.
 fn name_key(name: Str) -> Text {
   var visible = ""
   for c in name.chars {
     if not unicode.is_default_ignorable(c) { visible.push_char(c) }
   }
 
+  // The apostrophes come last, since folding the case of ŉ makes one.
   unicode.name_key(unicode.words(visible).join(" "))
+    .replace("\u{2019}", "'")
+    .replace("\u{2018}", "'")
+    .replace("\u{2bc}", "'")
 }
 
 fn is_name(name: Str) -> Bool {

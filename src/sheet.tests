@@ -107,6 +107,11 @@ test "case and surrounding spaces are ignored beyond ASCII too" {
   }
 }
 
+test "a letter that has an apostrophe in it matches any other apostrophe" {
+  name = each("'n", "\u{2bc}n")
+  expect refusal("student,A:1\n\u{149},1\n{name},2") == "3: {name} already has a row"
+}
+
 test "a heading with a no-break space doesn't split its test in two" {
   expect parse("student,Day 1:1,Day\u{a0}1:2\nAna,7,3").tests
     == [Test { name: "Day 1", problem_count: 2, papers: [:marked([7, 3])] }]
