@@ -51,7 +51,7 @@ In the names of students, tests and problems, `’`, `‘` and `ʼ` count as `'`
 One row, anywhere below the header, may be named `out of`, as in `out of,7,7,7,7`. It gives each problem's top mark, from 1 to 100, and a mark above its top is then refused. A test's full marks are the sum of its tops.
 
 ## Reserves
-`--reserves N` names the first N students by tied ranks who have a score and weren't selected, in the order in which they'll be called up. It needs no top marks. If there's none, the line is `Reserves: nobody`.
+`--reserves N` names N reserves: the next students by tied ranks who have a score and weren't selected, in the order in which they'll be called up. It needs no top marks. If there's none, the line is `Reserves: nobody`.
 
     Selected: Amara, Bilal, Chen, Farah
     Reserve 1: Emil
@@ -116,6 +116,7 @@ A *place* is a position in the standings. A *verdict* is selected, unresolved, o
 **From the sheet to the totals**
 - A mark comes only from a cell of digits, and is that number. An absence comes only from a test whose cells say `excused` at least once, and are otherwise blank.
 - Once a row is read as a student's, that student is never lost, and keeps their own papers.
+- No student has a name that's recognized as a summary word, and no marks are read under a header that has one as a whole test or problem. Recognizing the words, however they're typed, is only tested.
 - If a row is read as top marks, each is the number in its cell, no mark is above its top, and a test's full marks are their sum.
 - An excused paper becomes a missing total for that same student, and any other paper becomes the sum of its marks.
 
@@ -125,6 +126,7 @@ A *place* is a position in the standings. A *verdict* is selected, unresolved, o
 - An excused student's own score and tiebreaks are just as if that test had never been held. Their place can still differ, since that test counts for the others.
 - Nobody stands below a student who sat the same tests and never outscored them.
 - Students who are still tied after both tiebreaks get the same verdict.
+- A test earns the warning that it separates nobody exactly when somebody sat it and all its totals are equal. All who sat such a test do earn 50% on it.
 
 **By both formulas**
 - The team is chosen from every test, and each test has a repeat that lacks just that one. The older formula's places are Python's answer for those same tests.
@@ -166,9 +168,9 @@ Nothing is proved about the Python. If one of these checks fails, the command st
 - An excused student's older score, to the two decimals that are printed, is the same as in the repeat without that test.
 
 ## What's only tested
-- Reading the whole file, splitting it into rows and cells with none skipped, trimming them, grouping the columns into tests, telling the `out of` row from a student's, and refusing repeated names or a second such row. Also that a valid sheet is accepted, and gets a report.
+- Reading the whole file, splitting it into rows and cells with none skipped, trimming them, grouping the columns into tests, telling the `out of` row from a student's, matching names and summary words, and refusing repeated names or a second such row. Also that a valid sheet is accepted, and gets a report.
 - That the older formula's scores are the right ones, and that its places follow them. So under that formula, it's only tested that nobody stands below a student who never outscored them.
-- That each part of the report prints the right answer, whole and in order. For example, that the team and the reserves come from tied ranks with all the tests, that `--reserves` and `--closest` list as many as were asked for, and that `yes` is printed just for the secure places.
+- That each part of the report prints the right answer, whole and in order. For example, that the team and the reserves come from tied ranks with all the tests, that `--reserves` and `--closest` list as many as were asked for, that every test is checked for a warning, and that `yes` is printed just for the secure places.
 - The report's text: putting each line, name and value where it belongs, rounding, collecting the tests under "Reversed without", joining totals into ranges, and counting the decisions that aren't listed.
 - That no closest decision is listed twice, and the order of tied students and of equally close decisions.
 - That no re-mark or missed paper is listed twice, and the order of missed papers, of warnings and of re-marks of the same size.
