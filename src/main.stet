@@ -21,7 +21,7 @@ data Options {
   team: TeamSize = 6,         // how many students to select
   closest: Count = 5,         // how many of the closest decisions to list
   remark: remark.Limit?,      // list the re-marks of up to N marks that would change the team
-  reserves: reserves.Count?,  // name the first N students to call up, and any who tie with them
+  reserves: reserves.Count?,  // name N reserves, any who tie with them, and any unresolved tie
 }
 
 type Count = Int where it >= 1

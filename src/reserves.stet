@@ -235,12 +235,10 @@ pub proof fn enough_remain(made: Selection, size: TeamSize, count: Count, is_goi
   require team.is_ordered_cut(made.places, made.verdicts)
   require is_settled(is_going, made, size)
   claim if of(made, size, count) returns called {
-    range_list(0, is_going.size)
-          .count(student => is_called(called, student) and not is_going[student])
-        >= count
-      or every student, place in made.places {
-        place is none or is_going[student] or is_called(called, student)
-      }
+    left = range_list(0, is_going.size).count(own => is_called(called, own) and not is_going[own])
+    left >= count or every student, place in made.places {
+      place is none or is_going[student] or is_called(called, student)
+    }
   }
 
   spec unlisted = range_list(0, made.places.size)
