@@ -39,6 +39,26 @@ fn expect_golden(name: Str, options: Str) {
   })
 }
 
+test "a spreadsheet's export is read from standard input, with the default options" with scenarios {
+  input = "\u{feff}Student,Day 1:1,Day 2:1,day 1:2\r\n\"Li, Wei\", 7 ,3,7\r\nAn,7,7,2\r\n,,,\r\n"
+    + "Bo,,5,Excused\r\nCy,7,1,1\r\nDi,2,6,2\r\nEd,3,2,0\r\nFa,1,4,0\r\nGu,0,0,0\r\n"
+  with_tool(() => {
+    expect run_command("-", input: input) == CommandResult { stdout: golden_file("exported.txt") }
+  })
+}
+
+test "--closest says how many decisions it leaves out that are just as close" with scenarios {
+  expect_golden("closest_cut_short", "--team 2 --closest 1")
+}
+
+test "the mark per problem can decide the last place" with scenarios {
+  expect_golden("second_tiebreak", "--team 1")
+}
+
+test "a camp in which nobody has a score still gets a report" with scenarios {
+  expect_golden("nobody_has_a_score", "--team 1 --remark 1 --reserves 1")
+}
+
 test "the coaches are warned of an absence that beats full marks" with scenarios {
   expect_golden("better_excused", "--team 1")
 }
@@ -154,6 +174,31 @@ test "a bad sheet exits with 1, and prints no report" with scenarios {
   })
 }
 
+test "a blank is reported before an earlier mark that's above its top" with scenarios {
+  input = "student,A:1,A:2\nout of,7,7\nAn,8,0\nBo,3,\n"
+  stderr = "standings: line 4: Bo has a blank for A:2, "
+    + "not a whole number from 0 to 4294967295 or \"excused\"\n"
+  with_tool(() => {
+    expect run_command("- --team 1", input: input) == CommandResult { exit_code: 1, stderr }
+  })
+}
+
+test "a paper that's both excused and marked exits with 1" with scenarios {
+  input = "student,A:1,A:2\nAn,7,0\nBo,excused,0\n"
+  stderr = "standings: line 3: Bo is excused from A, but its other cells aren't blank\n"
+  with_tool(() => {
+    expect run_command("- --team 1", input: input) == CommandResult { exit_code: 1, stderr }
+  })
+}
+
+test "a sheet with semicolons or tabs is refused for its first heading" with scenarios {
+  input = "student;A:1\nAn;7\nBo;3\n".replace(";", each(";", "\t"))
+  stderr = "standings: line 1: the first column has to be headed \"student\"\n"
+  with_tool(() => {
+    expect run_command("- --team 1", input: input) == CommandResult { exit_code: 1, stderr }
+  })
+}
+
 test "a student can't take two places by two kinds of apostrophe" with scenarios {
   with_tool(() => {
     expect run_command("- --team 2", input: "student,A:1\nO'Neil,7\nO’Neil,7\nBo,3\n")
@@ -225,8 +270,8 @@ test "the largest --remark stops at zero and at full marks" with scenarios {
 
 test "a bad command line or a missing file exits with 2" with scenarios {
   with_tool(() => {
-    expect run_command("x")
-      == CommandResult { exit_code: 2, stderr: "standings: \"x\": no such file or folder\n" }
+    stderr = "standings: \"missing.csv\": no such file or folder\n"
+    expect run_command("missing.csv") == CommandResult { exit_code: 2, stderr }
     expect run_command("").exit_code == 2
     expect run_command("- --team 0", input: "student,A:1\nAna,1\n").exit_code == 2
   })
