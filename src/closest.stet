@@ -1,7 +1,7 @@
 // Finds the closest decisions in the selection by tied ranks.
 import ./fraction { Fraction }
 import ./ranks { Criterion, Merit }
-import ./review { Comparison, Selection, is_marked }
+import ./review { Comparison, Selection, is_marked, is_still_in, is_waiting, stands_above }
 import ./rules { is_more }
 import ./team
 
@@ -61,23 +61,9 @@ pub fn Decision.is_closer_than(self, other: Decision) -> Bool {
   other.gap.exceeds(@gap)
 }
 
-spec fn is_passed_over(made: Selection, student: Int) -> Bool {
-  is_marked(made, student, :unresolved) or is_marked(made, student, :out)
-}
-
-spec fn is_still_in(made: Selection, student: Int) -> Bool {
-  is_marked(made, student, :selected) or is_marked(made, student, :unresolved)
-}
-
-spec fn stands_above(made: Selection, a: Int, b: Int) -> Bool {
-  made.places.get(a) is some(some(higher))
-    and made.places.get(b) is some(some(lower))
-    and higher < lower
-}
-
-spec fn is_best_passed_over(made: Selection, student: Int) -> Bool {
-  is_passed_over(made, student) and every other in 0..made.places.size {
-    not (is_passed_over(made, other) and stands_above(made, other, student))
+spec fn is_best_waiting(made: Selection, student: Int) -> Bool {
+  is_waiting(made, student) and every other in 0..made.places.size {
+    not (is_waiting(made, other) and stands_above(made, other, student))
   }
 }
 
@@ -89,7 +75,7 @@ spec fn is_last_still_in(made: Selection, student: Int) -> Bool {
 
 spec fn is_pair(made: Selection, ahead: Int, behind: Int) -> Bool {
   stands_above(made, ahead, behind)
-    and ((is_marked(made, ahead, :selected) and is_best_passed_over(made, behind))
+    and ((is_marked(made, ahead, :selected) and is_best_waiting(made, behind))
       or (is_last_still_in(made, ahead) and is_marked(made, behind, :out)))
 }
 
@@ -97,7 +83,7 @@ spec fn is_pair(made: Selection, ahead: Int, behind: Int) -> Bool {
 spec fn covers_the_cut(found: [Decision], made: Selection) -> Bool {
   every a in 0..made.places.size {
     every b in 0..made.places.size {
-      (not (is_marked(made, a, :selected) and is_passed_over(made, b))
+      (not (is_marked(made, a, :selected) and is_waiting(made, b))
           or any own in found { own.ahead == a })
         and (not (is_still_in(made, a) and is_marked(made, b, :out))
           or any own in found { own.behind == b })
@@ -154,10 +140,10 @@ fn across_the_cut(full: Comparison) -> List<Decision> {
   selected = made.students_who_are(:selected)
   tied = made.students_who_are(:unresolved)
   out = made.students_who_are(:out)
-  best_passed_over = sharing_place(made, tied.first() else out.first())
+  best_waiting = sharing_place(made, tied.first() else out.first())
   last_still_in = sharing_place(made, tied.last() else selected.last())
   prove every student in 0..made.places.size {
-    best_passed_over.has(student) == is_best_passed_over(made, student)
+    best_waiting.has(student) == is_best_waiting(made, student)
   }
 
   prove every student in 0..made.places.size {
@@ -165,13 +151,12 @@ fn across_the_cut(full: Comparison) -> List<Decision> {
   }
 
   // If nobody is unresolved, the best who are out already meet every selected student.
-  others_out = out.filter(student => not best_passed_over.has(student))
-  found = pair_up(full, selected, best_passed_over) + pair_up(full, last_still_in, others_out)
+  others_out = out.filter(student => not best_waiting.has(student))
+  found = pair_up(full, selected, best_waiting) + pair_up(full, last_still_in, others_out)
   prove every a in 0..made.places.size {
     every b in 0..made.places.size {
       if is_pair(made, a, b) {
-        (selected.has(a) and best_passed_over.has(b))
-          or (last_still_in.has(a) and others_out.has(b))
+        (selected.has(a) and best_waiting.has(b)) or (last_still_in.has(a) and others_out.has(b))
       }
     }
   }
@@ -199,19 +184,15 @@ pub fn decisions(full: Comparison) -> List<Decision> {
   found
 }
 
-// The first student has a team place, or a share in the tie for one, that the second lacks.
-spec fn fares_better(made: Selection, a: Int, b: Int) -> Bool {
-  (is_marked(made, a, :selected) and not is_marked(made, b, :selected))
-    or (is_still_in(made, a) and not is_still_in(made, b))
-}
-
 // A student who is left with no score stands below one who has any.
 pub fn Decision.is_reversed_in(self, rerun: Comparison) -> Bool {
   // A repeat that prefers the other student for the team always counts, and one that still prefers
   // the same student never does.
   claim if team.is_ordered_cut(rerun.by_ranks.places, rerun.by_ranks.verdicts) {
-    (result or not fares_better(rerun.by_ranks, @behind, @ahead))
-      and not (result and fares_better(rerun.by_ranks, @ahead, @behind))
+    was_ahead = review.verdict_of(rerun.by_ranks, @ahead)
+    was_behind = review.verdict_of(rerun.by_ranks, @behind)
+    (result or not team.is_better(was_behind, was_ahead))
+      and not (result and team.is_better(was_ahead, was_behind))
   }
 
   claim if rules.is_in_order(rerun.merits, rerun.by_ranks.places) {

@@ -166,7 +166,16 @@ fn changes_to(
       not found.any(smaller => now.differs_for(smaller.after, student))
     })
 
-    if moves_another { found.push(Change { paper, marks, after }) }
+    if moves_another {
+      prove any student in 0..camp.students.size {
+        would_move(camp, size, now, paper, marks, student) and every smaller in found {
+          not would_move(camp, size, now, paper, smaller.marks, student)
+        }
+      }
+
+      prove is_news(Change { paper, marks, after }, camp, size, now)
+      found.push(Change { paper, marks, after })
+    }
   }
 
   found

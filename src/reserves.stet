@@ -1,5 +1,5 @@
 // Finds whom to call up, from the published standings, when a selected student can't go.
-import ./review { Selection, is_marked }
+import ./review { Selection, is_marked, is_waiting, stands_above }
 import ./team { TeamSize }
 
 pub type Count = Int where it >= 1
@@ -8,21 +8,13 @@ pub type Count = Int where it >= 1
 // names could put them in order.
 pub data Reserve { student: Size, number: Int, is_tied: Bool }
 
-spec fn is_waiting(made: Selection, student: Int) -> Bool {
-  is_marked(made, student, :unresolved) or is_marked(made, student, :out)
-}
-
-spec fn stands_higher(made: Selection, a: Int, b: Int) -> Bool {
-  made.places.get(a) is some(some(own)) and made.places.get(b) is some(some(other)) and own < other
-}
-
 spec fn is_level_with(made: Selection, a: Int, b: Int) -> Bool {
   a != b and made.places.get(a) == made.places.get(b)
 }
 
 spec fn waiting_ahead(made: Selection, student: Int) -> Int {
   range_list(0, made.places.size)
-    .count(other => is_waiting(made, other) and stands_higher(made, other, student))
+    .count(other => is_waiting(made, other) and stands_above(made, other, student))
 }
 
 // The places that an unresolved tie will fill.
@@ -109,7 +101,7 @@ pub fn of(made: Selection, size: TeamSize, count: Count) -> List<Reserve> {
   claim every later in 0..result.size {
     every earlier in 0..later {
       result[earlier].student != result[later].student
-        and not stands_higher(made, result[later].student, result[earlier].student)
+        and not stands_above(made, result[later].student, result[earlier].student)
     }
   }
 
@@ -127,7 +119,7 @@ proof fn split_those_ahead(made: Selection, student: Int) {
   spec everyone = range_list(0, made.places.size)
   prove made.verdicts.count(own => own == :selected)
     == everyone.count(other => is_marked(made, other, :selected))
-  prove everyone.count(other => stands_higher(made, other, student))
+  prove everyone.count(other => stands_above(made, other, student))
     == everyone.count(other => is_marked(made, other, :selected)) + waiting_ahead(made, student)
 }
 
@@ -136,7 +128,7 @@ proof fn turns_follow_places(made: Selection, size: Int, a: Int, b: Int) {
   require team.is_cut(made.places, size, made.verdicts)
   require team.is_ordered_cut(made.places, made.verdicts)
   require is_waiting(made, a) and is_waiting(made, b)
-  claim if stands_higher(made, a, b) { turn(made, size, a) < turn(made, size, b) }
+  claim if stands_above(made, a, b) { turn(made, size, a) < turn(made, size, b) }
   claim if is_level_with(made, a, b) { turn(made, size, a) == turn(made, size, b) }
 
   split_those_ahead(made, a)
@@ -163,7 +155,7 @@ pub proof fn nobody_is_passed_over(
   // Whoever stands higher is on the team, or is called up first.
   claim if of(made, size, count) returns called
       and called.has(reserve)
-      and stands_higher(made, student, reserve.student) {
+      and stands_above(made, student, reserve.student) {
     is_marked(made, student, :selected)
       or any other in called { other.student == student and other.number < reserve.number }
   }
@@ -212,7 +204,7 @@ proof fn enough_above(made: Selection, size: Int, count: Int, is_going: [Bool], 
   spec everyone = range_list(0, made.places.size)
   spec higher = everyone.find_where(other => {
     is_waiting(made, other)
-      and stands_higher(made, other, student)
+      and stands_above(made, other, student)
       and turn(made, size, other) > count
   })
 

@@ -266,10 +266,29 @@ pub spec fn is_marked(made: Selection, student: Int, verdict: Verdict) -> Bool {
   made.verdicts.get(student) == verdict
 }
 
-// The student gains or loses a place, or a share in the tie for one.
-spec fn moves(before: Selection, after: Selection, student: Int) -> Bool {
-  is_marked(before, student, :selected) != is_marked(after, student, :selected)
-    or is_marked(before, student, :unresolved) != is_marked(after, student, :unresolved)
+// The student has a score, and wasn't selected.
+pub spec fn is_waiting(made: Selection, student: Int) -> Bool {
+  is_marked(made, student, :unresolved) or is_marked(made, student, :out)
+}
+
+// The student has a team place, or a share in the tie for one.
+pub spec fn is_still_in(made: Selection, student: Int) -> Bool {
+  is_marked(made, student, :selected) or is_marked(made, student, :unresolved)
+}
+
+pub spec fn stands_above(made: Selection, a: Int, b: Int) -> Bool {
+  made.places.get(a) is some(some(higher))
+    and made.places.get(b) is some(some(lower))
+    and higher < lower
+}
+
+// A spec needs an answer for any number, so one that isn't a student's has no score.
+pub spec fn verdict_of(made: Selection, student: Int) -> Verdict {
+  made.verdicts.get(student) else :unranked
+}
+
+pub spec fn moves(before: Selection, after: Selection, student: Int) -> Bool {
+  team.is_move(verdict_of(before, student), verdict_of(after, student))
 }
 
 // Says whether a student's team place differs between two selections. One who is out in the first
@@ -344,12 +363,8 @@ spec fn is_selected_by_both(comparison: Comparison, student: Int) -> Bool {
     and comparison.by_scaling.verdicts.get(student) == :selected
 }
 
-spec fn is_off_team(made: Selection, student: Int) -> Bool {
-  not is_marked(made, student, :selected) and not is_marked(made, student, :unresolved)
-}
-
 spec fn is_off_both_teams(comparison: Comparison, student: Int) -> Bool {
-  is_off_team(comparison.by_ranks, student) and is_off_team(comparison.by_scaling, student)
+  not is_still_in(comparison.by_ranks, student) and not is_still_in(comparison.by_scaling, student)
 }
 
 spec fn is_moved_by_remark(findings: Review, student: Int) -> Bool {
