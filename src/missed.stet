@@ -56,7 +56,14 @@ spec fn matters(
     and could_move(camp, size, now, test, student, full)
 }
 
-spec fn is_true(paper: Paper, camp: Camp, size: Int, now: Selection, full_marks: [Total]) -> Bool {
+// The paper matters, and has a verdict for every total up to full marks.
+spec fn is_tried_in_full(
+  paper: Paper,
+  camp: Camp,
+  size: Int,
+  now: Selection,
+  full_marks: [Total],
+) -> Bool {
   matters(camp, size, now, full_marks, paper.test, paper.student)
     and full_marks.get(paper.test) is some(full)
     and has_every_total(paper, camp, size, full)
@@ -74,7 +81,7 @@ pub spec fn is_list_of(
   now: Selection,
   full_marks: [Total],
 ) -> Bool {
-  (every paper in found { is_true(paper, camp, size, now, full_marks) })
+  (every paper in found { is_tried_in_full(paper, camp, size, now, full_marks) })
     and every student in 0..camp.students.size {
       every test in 0..camp.tests.size {
         if matters(camp, size, now, full_marks, test, student) { lists(found, test, student) }
@@ -103,7 +110,7 @@ pub fn papers(camp: Camp, size: TeamSize, now: Selection, full_marks: [Total]) -
   order = team.in_order(now.places)
   for at, student in order {
     for test, held in camp.tests {
-      invariant every paper in found { is_true(paper, camp, size, now, full_marks) }
+      invariant every paper in found { is_tried_in_full(paper, camp, size, now, full_marks) }
       invariant every done in order[..at] {
         every other in 0..camp.tests.size {
           if matters(camp, size, now, full_marks, other, done) { lists(found, other, done) }

@@ -81,7 +81,7 @@ pub spec fn covers(
   }
 }
 
-spec fn is_true(
+spec fn is_worth_listing(
   change: Change,
   camp: Camp,
   size: Int,
@@ -118,7 +118,7 @@ pub spec fn is_list_of(
   full_marks: [Total],
   limit: Int,
 ) -> Bool {
-  (every change in found { is_true(change, camp, size, now, full_marks, limit) })
+  (every change in found { is_worth_listing(change, camp, size, now, full_marks, limit) })
     and (every paper: Paper {
       covers_paper(found, camp, size, now, full_marks, limit, paper)
     })
@@ -196,7 +196,7 @@ pub fn changes(
   var found = List<Change>()
   order = team.in_order(now.places)
   for at, student in order {
-    invariant every change in found { is_true(change, camp, size, now, full_marks, limit) }
+    invariant every change in found { is_worth_listing(change, camp, size, now, full_marks, limit) }
     invariant every paper: Paper {
       if order[..at].has(paper.student) {
         covers_paper(found, camp, size, now, full_marks, limit, paper)

@@ -31,7 +31,7 @@ spec fn turn(made: Selection, size: Int, student: Int) -> Int {
   1 + waiting_ahead(made, student) - open_places(made, size)
 }
 
-spec fn is_true(reserve: Reserve, made: Selection, size: Int) -> Bool {
+spec fn is_labeled_right(reserve: Reserve, made: Selection, size: Int) -> Bool {
   reserve.number == turn(made, size, reserve.student)
     and reserve.is_tied
       == any other in 0..made.places.size { is_level_with(made, other, reserve.student) }
@@ -39,7 +39,7 @@ spec fn is_true(reserve: Reserve, made: Selection, size: Int) -> Bool {
 
 spec fn is_list_of(called: [Reserve], made: Selection, size: Int, count: Int) -> Bool {
   (every reserve in called {
-    reserve.student < made.places.size and is_true(reserve, made, size)
+    reserve.student < made.places.size and is_labeled_right(reserve, made, size)
   })
     and every student in 0..made.places.size {
       (any reserve in called { reserve.student == student })
@@ -67,7 +67,7 @@ fn number(made: Selection, size: TeamSize, student: Size) -> Int {
 }
 
 fn as_reserve(made: Selection, size: TeamSize, student: Size) -> Reserve {
-  claim result.student == student and is_true(result, made, size)
+  claim result.student == student and is_labeled_right(result, made, size)
 
   var is_tied = false
   for other, place in made.places {

@@ -98,7 +98,7 @@ spec fn stand_alike(made: Selection, a: Int, b: Int) -> Bool {
 }
 
 // Students with identical totals and absences get identical standings, by both formulas.
-spec fn treats_alike(made: Comparison, tests: [Test]) -> Bool {
+spec fn twins_stand_alike(made: Comparison, tests: [Test]) -> Bool {
   every a in 0..made.merits.size {
     every b in 0..made.merits.size {
       if rules.have_same_totals(tests, a, b) {
@@ -136,20 +136,20 @@ spec fn leaves_ties(made: Comparison) -> Bool {
   }
 }
 
-spec fn is_within(made: Selection, size: Int) -> Bool {
+spec fn is_within_size(made: Selection, size: Int) -> Bool {
   made.verdicts.count(own => own == :selected) <= size
 }
 
 spec fn is_comparison_of(made: Comparison, tests: [Test], student_count: Int, size: Int) -> Bool {
   follows_from(made, tests, student_count, size)
     and is_selection_of(made.by_ranks, tests, student_count, size)
-    and treats_alike(made, tests)
+    and twins_stand_alike(made, tests)
     and rewards_better_totals(made.by_ranks.places, tests)
     and leaves_ties(made)
     and team.is_ordered_cut(made.by_ranks.places, made.by_ranks.verdicts)
     and team.is_ordered_cut(made.by_scaling.places, made.by_scaling.verdicts)
-    and is_within(made.by_ranks, size)
-    and is_within(made.by_scaling, size)
+    and is_within_size(made.by_ranks, size)
+    and is_within_size(made.by_scaling, size)
 }
 
 fn compare(camp: Camp, size: TeamSize) -> Comparison {

@@ -193,7 +193,7 @@ fn read_tops(cells: [Text], tests: [Columns], header: [Text], line: Int) -> List
   }))
 }
 
-spec fn is_within(row: Row, tops: [List<Top>]) -> Bool {
+spec fn is_within_tops(row: Row, tops: [List<Top>]) -> Bool {
   every test, paper in row.papers {
     if paper is :marked(marks) {
       every problem, mark in marks {
@@ -204,7 +204,7 @@ spec fn is_within(row: Row, tops: [List<Top>]) -> Bool {
 }
 
 fn check_marks(row: Row, tops: [List<Top>], tests: [Columns], header: [Text]) {
-  claim succeeds == is_within(row, tops)
+  claim succeeds == is_within_tops(row, tops)
 
   for test, paper in row.papers {
     :marked(marks) = paper else continue
@@ -300,7 +300,7 @@ pub fn parse(text: Str) -> Sheet {
       result.full_marks is some(full)
         and full.size == tops.size
         and (every test, own in tops { full[test] == own.sum(top => Int(top)) })
-        and every read_row(_, _, _, _) returned row { is_within(row, tops) }
+        and every read_row(_, _, _, _) returned row { is_within_tops(row, tops) }
     }
   }
 
