@@ -1,8 +1,9 @@
 // Finds the closest decisions in the selection by tied ranks.
 import ./fraction { Fraction }
 import ./ranks { Criterion, Merit }
-import ./review { Comparison, Selection, is_marked, is_still_in, is_waiting, stands_above }
+import ./review { Comparison }
 import ./rules { is_more }
+import ./selection { Selection, is_marked, is_still_in, is_waiting, stands_above }
 import ./team
 
 // Two students on different sides of the cut. `gap` is the difference between their scores.
@@ -189,8 +190,8 @@ pub fn Decision.is_reversed_in(self, rerun: Comparison) -> Bool {
   // A repeat that prefers the other student for the team always counts, and one that still prefers
   // the same student never does.
   claim if team.is_ordered_cut(rerun.by_ranks.places, rerun.by_ranks.verdicts) {
-    was_ahead = review.verdict_of(rerun.by_ranks, @ahead)
-    was_behind = review.verdict_of(rerun.by_ranks, @behind)
+    was_ahead = selection.verdict_of(rerun.by_ranks, @ahead)
+    was_behind = selection.verdict_of(rerun.by_ranks, @behind)
     (result or not team.is_better(was_behind, was_ahead))
       and not (result and team.is_better(was_ahead, was_behind))
   }

@@ -1,6 +1,6 @@
 // Finds what each excused student would have got, had they sat the test.
 import ./camp { Camp, Total }
-import ./review { Selection, verdict_if }
+import ./selection { Selection, verdict_if }
 import ./team { TeamSize, Verdict }
 
 // `verdicts` has the student's own verdict for each total, from zero to full marks.
@@ -95,7 +95,7 @@ fn had_they_sat(camp: Camp, size: TeamSize, test: Size, student: Size, full: Tot
     and has_every_total(result, camp, size, full)
 
   verdicts = List.filled_by(full + 1, total => {
-    review.select_by_ranks(camp.with_total(test, student, total), size).verdicts[student]
+    selection.by_ranks(camp.with_total(test, student, total), size).verdicts[student]
   })
 
   Paper { student, test, verdicts }

@@ -2,7 +2,7 @@
 // separated by " | ", since the example's report shows how the columns are lined up.
 import ./drawn { Drawn, student_name, test_name }
 import ./model { Remark, Selections, Share }
-import ./review { Selection }
+import ./selection { Selection }
 import ./team { Verdict }
 
 // Puts a printed report in the same form, and leaves out the underlines and the closing rules.

@@ -1,7 +1,7 @@
 // Finds the papers on which a re-mark would change the team.
 import ./camp { Camp, Total, with_entered }
-import ./review { Selection, verdict_if }
 import ./rules
+import ./selection { Selection, verdict_if }
 import ./team { TeamSize }
 
 // The most marks that a re-mark may add or take away.
@@ -51,7 +51,7 @@ pub spec fn would_move(
 spec fn is_news(change: Change, camp: Camp, size: Int, now: Selection) -> Bool {
   paper = change.paper
   entered = with_entered(camp.tests, paper.test, paper.student, paper.total + change.marks)
-  review.is_selection_of(change.after, entered, camp.students.size, size)
+  selection.is_selection_of(change.after, entered, camp.students.size, size)
     and any student in 0..camp.students.size {
       would_move(camp, size, now, paper, change.marks, student) and every marks: Int {
         if is_smaller(marks, change.marks) {
@@ -161,7 +161,7 @@ fn changes_to(
 
     marks = direction.sign * (step + 1)
     remarked = camp.with_total(paper.test, paper.student, paper.total + marks)
-    after = review.select_by_ranks(remarked, size)
+    after = selection.by_ranks(remarked, size)
     moves_another = now.movers(after).any(student => {
       not found.any(smaller => now.differs_for(smaller.after, student))
     })

@@ -7,7 +7,8 @@ import ./missed
 import ./ranks
 import ./remark
 import ./reserves
-import ./review { Comparison, Review, Selection }
+import ./review { Comparison, Review }
+import ./selection { Selection }
 import ./team { TeamSize, Verdict }
 
 const rules = """

@@ -1,5 +1,5 @@
 // Finds whom to call up, from the published standings, when a selected student can't go.
-import ./review { Selection, is_marked, is_waiting, stands_above }
+import ./selection { Selection, is_marked, is_waiting, stands_above }
 import ./team { TeamSize }
 
 pub type Count = Int where it >= 1

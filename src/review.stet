@@ -1,15 +1,13 @@
 // Makes the selection by both formulas, repeats it with each test left out, and finds what each
 // student's team place depends on.
-import ./camp { Camp, Test, Total, with_entered }
+import ./camp { Camp, Test, Total }
 import ./missed
 import ./older
 import ./ranks { Merit }
 import ./remark
 import ./rules
-import ./team { TeamSize, Verdict }
-
-// Each list has an item for each student.
-pub data Selection { places: List<Int?>, verdicts: List<Verdict> }
+import ./selection { Selection, is_selection_of, is_still_in, moves }
+import ./team { TeamSize }
 
 pub data Comparison {
   merits: List<Merit?>,
@@ -37,46 +35,6 @@ pub data Dependence {
   tests_by_ranks: List<Size>,
   tests_by_scaling: List<Size>,
   remark: Int?,
-}
-
-fn selection(take places: List<Int?>, size: TeamSize) -> Selection {
-  verdicts = team.select(places, size)
-  Selection { places, verdicts }
-}
-
-// The verdict that the published rules give a student, on these totals.
-pub spec fn ruled_verdict(tests: [Test], student_count: Int, size: Int, student: Int) -> Verdict {
-  opaque
-  team.verdict_among(rules.places(tests, student_count), size, student)
-}
-
-pub spec fn is_selection_of(made: Selection, tests: [Test], student_count: Int, size: Int) -> Bool {
-  made.verdicts.size == student_count
-    and made.places.size == student_count
-    and every student, own in made.verdicts {
-      own == ruled_verdict(tests, student_count, size, student)
-    }
-}
-
-// The verdict that a student would get if `writer` had this total on one test.
-pub spec fn verdict_if(
-  camp: Camp,
-  size: Int,
-  test: Int,
-  writer: Int,
-  total: Int,
-  student: Int,
-) -> Verdict {
-  ruled_verdict(with_entered(camp.tests, test, writer, total), camp.students.size, size, student)
-}
-
-pub fn select_by_ranks(camp: Camp, size: TeamSize) -> Selection {
-  claim is_selection_of(result, camp.tests, camp.students.size, size)
-
-  merits = ranks.merits(camp)
-  places = ranks.places(merits)
-  proof rules.places_are_determined(camp.tests, merits, places)
-  selection(places, size)
 }
 
 // The totals decide the merits, those decide the places, and those decide the verdicts. The older
@@ -158,9 +116,9 @@ fn compare(camp: Camp, size: TeamSize) -> Comparison {
 
   merits = ranks.merits(camp)
   scaled = older.standings(camp)
-  by_ranks = selection(ranks.places(merits), size)
+  by_ranks = selection.of(ranks.places(merits), size)
   proof rules.places_are_determined(camp.tests, merits, by_ranks.places)
-  by_scaling = selection(scaled.map(own => own?.place), size)
+  by_scaling = selection.of(scaled.map(own => own?.place), size)
   Comparison { merits, scaled, by_ranks, by_scaling }
 }
 
@@ -246,65 +204,6 @@ pub fn of(camp: Camp, size: TeamSize, trials: Trials? = none) -> Review {
   papers = missed.papers(camp, size, full.by_ranks, full_marks)
   remarks = remark_limit.map(limit => remark.changes(camp, size, full.by_ranks, full_marks, limit))
   Review { full, without, missed: papers, remarks }
-}
-
-// Lists them best first.
-pub fn Selection.students_who_are(self, verdict: Verdict) -> List<Size> {
-  claim team.is_best_first(result, @places)
-  claim every student in 0..@places.size {
-    result.has(student) == is_marked(self, student, verdict)
-  }
-
-  claim every later in 0..result.size {
-    every earlier in 0..later { result[earlier] != result[later] }
-  }
-
-  team.in_order(@places).filter(student => @verdicts[student] == verdict)
-}
-
-pub spec fn is_marked(made: Selection, student: Int, verdict: Verdict) -> Bool {
-  made.verdicts.get(student) == verdict
-}
-
-// The student has a score, and wasn't selected.
-pub spec fn is_waiting(made: Selection, student: Int) -> Bool {
-  is_marked(made, student, :unresolved) or is_marked(made, student, :out)
-}
-
-// The student has a team place, or a share in the tie for one.
-pub spec fn is_still_in(made: Selection, student: Int) -> Bool {
-  is_marked(made, student, :selected) or is_marked(made, student, :unresolved)
-}
-
-pub spec fn stands_above(made: Selection, a: Int, b: Int) -> Bool {
-  made.places.get(a) is some(some(higher))
-    and made.places.get(b) is some(some(lower))
-    and higher < lower
-}
-
-// A spec needs an answer for any number, so one that isn't a student's has no score.
-pub spec fn verdict_of(made: Selection, student: Int) -> Verdict {
-  made.verdicts.get(student) else :unranked
-}
-
-pub spec fn moves(before: Selection, after: Selection, student: Int) -> Bool {
-  team.is_move(verdict_of(before, student), verdict_of(after, student))
-}
-
-// Says whether a student's team place differs between two selections. One who is out in the first
-// and has no score in the second is off the team both times.
-pub fn Selection.differs_for(self, other: Selection, student: Size) -> Bool {
-  claim result == moves(self, other, student)
-
-  @verdicts[student].differs_from(other.verdicts[student])
-}
-
-// Returns the students whose team places differ, in the order of this selection.
-pub fn Selection.movers(self, other: Selection) -> List<Size> {
-  claim every student in result { student < @places.size }
-  claim every student in 0..@places.size { result.has(student) == moves(self, other, student) }
-
-  team.in_order(@places).filter(student => @differs_for(other, student))
 }
 
 pub fn Review.dependence(self, student: Size) -> Dependence {
@@ -410,7 +309,7 @@ pub proof fn no_remark_surprises(
   require camp.tests[paper.test].totals[paper.student] == paper.total
   require trials.full_marks.get(paper.test) is some(full) and total <= full
   require trials.remark_limit is some(limit) and (total - paper.total).abs() <= limit
-  claim if select_by_ranks(camp.with_total(paper.test, paper.student, total), size) returns again
+  claim if selection.by_ranks(camp.with_total(paper.test, paper.student, total), size) returns again
       and findings.dependence(student) returns dependence
       and findings.is_contender(student) returns is_in_table
       and findings.is_secure(student) returns is_secure
