@@ -1,7 +1,7 @@
 // Finds the closest decisions in the selection by tied ranks.
+import ./comparison { Comparison }
 import ./fraction { Fraction }
 import ./ranks { Criterion, Merit }
-import ./review { Comparison }
 import ./rules { is_more }
 import ./selection { Selection, is_marked, is_still_in, is_waiting, stands_above }
 import ./team

@@ -2,6 +2,7 @@ import ./drawn { Drawn }
 import ./helpers { camp_of }
 import ./model
 import ./older
+import ./review
 import ./sheet
 
 fn pairs(rows: [Str], size: Int) -> List<Text> {

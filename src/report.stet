@@ -2,12 +2,13 @@
 import unicode { Align }
 import ./camp { Camp, Test }
 import ./closest { Decision }
+import ./comparison { Comparison }
 import ./fraction { Fraction }
 import ./missed
 import ./ranks
 import ./remark
 import ./reserves
-import ./review { Comparison, Review }
+import ./review { Review }
 import ./selection { Selection }
 import ./team { TeamSize, Verdict }
 

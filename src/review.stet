@@ -1,20 +1,12 @@
 // Makes the selection by both formulas, repeats it with each test left out, and finds what each
 // student's team place depends on.
 import ./camp { Camp, Test, Total }
+import ./comparison { Comparison, is_comparison_of }
 import ./missed
 import ./older
-import ./ranks { Merit }
 import ./remark
-import ./rules
-import ./selection { Selection, is_selection_of, is_still_in, moves }
+import ./selection { is_still_in, moves }
 import ./team { TeamSize }
-
-pub data Comparison {
-  merits: List<Merit?>,
-  scaled: List<older.Standing?>,
-  by_ranks: Selection,
-  by_scaling: Selection,
-}
 
 // Says which other totals to try. `full_marks` has an item for each test.
 pub data Trials { full_marks: List<Total>, remark_limit: remark.Limit? }
@@ -35,91 +27,6 @@ pub data Dependence {
   tests_by_ranks: List<Size>,
   tests_by_scaling: List<Size>,
   remark: Int?,
-}
-
-// The totals decide the merits, those decide the places, and those decide the verdicts. The older
-// formula's places are the ones in its standings.
-spec fn follows_from(made: Comparison, tests: [Test], student_count: Int, size: Int) -> Bool {
-  made.merits.size == student_count
-    and (every student, own in made.merits { rules.describes(rules.tally(tests, student), own) })
-    and rules.is_in_order(made.merits, made.by_ranks.places)
-    and rules.is_numbered(made.merits, made.by_ranks.places)
-    and team.is_cut(made.by_ranks.places, size, made.by_ranks.verdicts)
-    and made.scaled.size == student_count
-    and older.is_fair(tests, made.scaled)
-    and made.by_scaling.places == made.scaled.map(own => own?.place)
-    and team.is_cut(made.by_scaling.places, size, made.by_scaling.verdicts)
-}
-
-spec fn stand_alike(made: Selection, a: Int, b: Int) -> Bool {
-  made.places.get(a) == made.places.get(b) and made.verdicts.get(a) == made.verdicts.get(b)
-}
-
-// Students with identical totals and absences get identical standings, by both formulas.
-spec fn twins_stand_alike(made: Comparison, tests: [Test]) -> Bool {
-  every a in 0..made.merits.size {
-    every b in 0..made.merits.size {
-      if rules.have_same_totals(tests, a, b) {
-        made.merits[a] == made.merits[b]
-          and made.scaled.get(a) == made.scaled.get(b)
-          and stand_alike(made.by_ranks, a, b)
-          and stand_alike(made.by_scaling, a, b)
-      }
-    }
-  }
-}
-
-// Nobody stands below a student who sat the same tests and never outscored them.
-spec fn rewards_better_totals(places: [Int?], tests: [Test]) -> Bool {
-  every a in 0..places.size {
-    every b in 0..places.size {
-      if rules.is_never_outscored(tests, a, b) and places[a] is some(own) {
-        places[b] is some(other) and own <= other
-      }
-    }
-  }
-}
-
-// A tie that survives the tiebreaks is never settled in favor of either student.
-spec fn leaves_ties(made: Comparison) -> Bool {
-  every a in 0..made.merits.size {
-    every b in 0..made.merits.size {
-      if made.merits[a] is some(x)
-          and made.merits[b] is some(y)
-          and not rules.beats(x, y)
-          and not rules.beats(y, x) {
-        made.by_ranks.verdicts.get(a) == made.by_ranks.verdicts.get(b)
-      }
-    }
-  }
-}
-
-spec fn is_within_size(made: Selection, size: Int) -> Bool {
-  made.verdicts.count(own => own == :selected) <= size
-}
-
-spec fn is_comparison_of(made: Comparison, tests: [Test], student_count: Int, size: Int) -> Bool {
-  follows_from(made, tests, student_count, size)
-    and is_selection_of(made.by_ranks, tests, student_count, size)
-    and twins_stand_alike(made, tests)
-    and rewards_better_totals(made.by_ranks.places, tests)
-    and leaves_ties(made)
-    and team.is_ordered_cut(made.by_ranks.places, made.by_ranks.verdicts)
-    and team.is_ordered_cut(made.by_scaling.places, made.by_scaling.verdicts)
-    and is_within_size(made.by_ranks, size)
-    and is_within_size(made.by_scaling, size)
-}
-
-fn compare(camp: Camp, size: TeamSize) -> Comparison {
-  claim is_comparison_of(result, camp.tests, camp.students.size, size)
-  claim older.is_answer_for(camp.tests, result.scaled)
-
-  merits = ranks.merits(camp)
-  scaled = older.standings(camp)
-  by_ranks = selection.of(ranks.places(merits), size)
-  proof rules.places_are_determined(camp.tests, merits, by_ranks.places)
-  by_scaling = selection.of(scaled.map(own => own?.place), size)
-  Comparison { merits, scaled, by_ranks, by_scaling }
 }
 
 // The full comparison is made from every test, and each repeat lacks just its own.
@@ -189,8 +96,8 @@ pub fn of(camp: Camp, size: TeamSize, trials: Trials? = none) -> Review {
     older.is_answer_for(camp.tests.without(test), rerun.scaled)
   }
 
-  without = List.filled_by(camp.tests.size, test => compare(camp.without_test(test), size))
-  full = compare(camp, size)
+  without = List.filled_by(camp.tests.size, test => comparison.of(camp.without_test(test), size))
+  full = comparison.of(camp, size)
   for at, test in camp.tests {
     invariant every done in 0..at { agree_on_absent(camp.tests[done], full, without[done]) }
 
@@ -257,13 +164,13 @@ pub fn Dependence.is_empty(self) -> Bool {
     and @remark is none
 }
 
-spec fn is_selected_by_both(comparison: Comparison, student: Int) -> Bool {
-  comparison.by_ranks.verdicts.get(student) == :selected
-    and comparison.by_scaling.verdicts.get(student) == :selected
+spec fn is_selected_by_both(made: Comparison, student: Int) -> Bool {
+  made.by_ranks.verdicts.get(student) == :selected
+    and made.by_scaling.verdicts.get(student) == :selected
 }
 
-spec fn is_off_both_teams(comparison: Comparison, student: Int) -> Bool {
-  not is_still_in(comparison.by_ranks, student) and not is_still_in(comparison.by_scaling, student)
+spec fn is_off_both_teams(made: Comparison, student: Int) -> Bool {
+  not is_still_in(made.by_ranks, student) and not is_still_in(made.by_scaling, student)
 }
 
 spec fn is_moved_by_remark(findings: Review, student: Int) -> Bool {
