@@ -1,4 +1,5 @@
-// Calls the camp's older Python module, python/camp_scoring.py. older.py answers the port.
+// Calls the camp's older Python module, python/camp_scoring.py, and checks its answers. older.py
+// answers the port.
 import ./camp { Camp, Test, Total }
 import ./rules
 import ./sheet { Mark, Paper, Sheet }
@@ -142,4 +143,28 @@ pub fn standings(camp: Camp) -> List<Standing?> {
   claim is_answer_for(camp.tests, result)
 
   Older.standings(camp.tests.map(test => test.totals), camp.students.size)
+}
+
+spec fn score_of(found: [Standing?], student: Int) -> Int? {
+  if 0 <= student < found.size { found[student]?.basis_points } else { none }
+}
+
+// `rerun` has the standings with this test left out.
+pub spec fn agree_on_absent(test: Test, full: [Standing?], rerun: [Standing?]) -> Bool {
+  every student, total in test.totals {
+    if total is none { score_of(rerun, student) == score_of(full, student) }
+  }
+}
+
+// No single answer from Python shows whether it scored an absence, but the repeats do.
+pub fn ignores_absences(test: Test, full: [Standing?], rerun: [Standing?]) -> Bool {
+  claim result == agree_on_absent(test, full, rerun)
+
+  for student, total in test.totals {
+    if total is none and full[student]?.basis_points != rerun[student]?.basis_points {
+      return false
+    }
+  }
+
+  true
 }

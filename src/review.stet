@@ -56,35 +56,13 @@ pub spec fn has_tried(findings: Review, camp: Camp, size: Int, trials: Trials?) 
 // are their tiebreaks.
 spec fn leaves_absences_out(findings: Review, tests: [Test]) -> Bool {
   findings.without.size == tests.size and every at, rerun in findings.without {
-    agree_on_absent(tests[at], findings.full, rerun) and every student, total in tests[at].totals {
-      if total is none {
-        rerun.merits.get(student) == findings.full.merits.get(student)
+    older.agree_on_absent(tests[at], findings.full.scaled, rerun.scaled)
+      and every student, total in tests[at].totals {
+        if total is none {
+          rerun.merits.get(student) == findings.full.merits.get(student)
+        }
       }
-    }
   }
-}
-
-spec fn agree_on_absent(missed: Test, full: Comparison, rerun: Comparison) -> Bool {
-  every student, total in missed.totals {
-    if total is none { older_score(rerun, student) == older_score(full, student) }
-  }
-}
-
-spec fn older_score(made: Comparison, student: Int) -> Int? {
-  if 0 <= student < made.scaled.size { made.scaled[student]?.basis_points } else { none }
-}
-
-// No single answer from Python shows whether it scored an absence, but the repeats do.
-fn ignores_absences(missed: Test, full: Comparison, rerun: Comparison) -> Bool {
-  claim result == agree_on_absent(missed, full, rerun)
-
-  for student, total in missed.totals {
-    if total is none and full.scaled[student]?.basis_points != rerun.scaled[student]?.basis_points {
-      return false
-    }
-  }
-
-  true
 }
 
 pub fn of(camp: Camp, size: TeamSize, trials: Trials? = none) -> Review {
@@ -99,9 +77,11 @@ pub fn of(camp: Camp, size: TeamSize, trials: Trials? = none) -> Review {
   without = List.filled_by(camp.tests.size, test => comparison.of(camp.without_test(test), size))
   full = comparison.of(camp, size)
   for at, test in camp.tests {
-    invariant every done in 0..at { agree_on_absent(camp.tests[done], full, without[done]) }
+    invariant every done in 0..at {
+      older.agree_on_absent(camp.tests[done], full.scaled, without[done].scaled)
+    }
 
-    if not ignores_absences(test, full, without[at]) {
+    if not older.ignores_absences(test, full.scaled, without[at].scaled) {
       panic("the older formula has to leave an excused absence out of the score")
     }
   }
