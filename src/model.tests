@@ -1,7 +1,7 @@
 // A plain model of the published rules. It calls none of the program's code, and has to stay that
 // way, or one slip would change both.
+import ./dependence { Dependence }
 import ./drawn { Drawn }
-import ./review { Dependence }
 import ./selection { Selection }
 
 pub type Formula = by_ranks | by_scaling

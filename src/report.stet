@@ -3,6 +3,7 @@ import unicode { Align }
 import ./camp { Camp, Test }
 import ./closest { Decision }
 import ./comparison { Comparison }
+import ./dependence
 import ./fraction { Fraction }
 import ./missed
 import ./ranks
@@ -184,18 +185,18 @@ fn dependences(camp: Camp, findings: Review) -> Text {
 
   if findings.remarks is not none { rows[0].push("Re-mark") }
   for student in team.in_order(findings.full.by_ranks.places) {
-    if not findings.is_contender(student) { continue }
-    dependence = findings.dependence(student)
+    if not dependence.is_contender(findings, student) { continue }
+    depends = dependence.of(findings, student)
     var row: List<Text> = [
       camp.students[student],
       findings.full.by_ranks.verdicts[student].label,
-      if findings.is_secure(student) { "yes" } else { "no" },
-      if dependence.on_formula { "matters" } else { "-" },
-      list_tests(camp, dependence.tests_by_ranks),
-      list_tests(camp, dependence.tests_by_scaling),
+      if dependence.is_secure(findings, student) { "yes" } else { "no" },
+      if depends.on_formula { "matters" } else { "-" },
+      list_tests(camp, depends.tests_by_ranks),
+      list_tests(camp, depends.tests_by_scaling),
     ]
 
-    if findings.remarks is not none { row.push(or_dash(dependence.remark)) }
+    if findings.remarks is not none { row.push(or_dash(depends.remark)) }
     rows.push(row)
   }
 

@@ -3,6 +3,7 @@ import random
 import sim
 import tasks
 import ./camp { Total }
+import ./dependence
 import ./drawn { Drawn }
 import ./helpers { camp_of }
 import ./model
@@ -22,7 +23,7 @@ fn expect_model(camp: Drawn) {
 
   tried = model.remarks(camp, ranked.full)
   for student in camp.students() {
-    expect found.dependence(student) == model.dependence(ranked, scaled, tried, student)
+    expect dependence.of(found, student) == model.dependence(ranked, scaled, tried, student)
   }
 }
 
