@@ -126,6 +126,23 @@ fn absence_warnings(camp: Camp, findings: Review) -> Text {
   lines
 }
 
+fn team_title(size: TeamSize) -> Text { "Team of {size} by tied ranks" }
+
+fn team_section(
+  camp: Camp,
+  size: TeamSize,
+  findings: Review,
+  reserve_count: reserves.Count?,
+) -> Text {
+  now = findings.full.by_ranks
+  body = team_lines(camp, now, size)
+    + reserve_lines(camp, now, size, reserve_count)
+    + unranked_line(camp, now)
+    + test_warnings(camp)
+    + absence_warnings(camp, findings)
+  section(team_title(size), body)
+}
+
 fn outcome(selection: Selection, student: Size) -> Text {
   "{selection.verdicts[student].label} (place {or_dash(selection.places[student])})"
 }
@@ -296,20 +313,12 @@ fn missed_papers(camp: Camp, now: Selection, papers: [missed.Paper]) -> Text {
   unicode.format_table(rows, [])
 }
 
-// The report is cut in two where the reserves go, within the team's section, so that neither part
-// sees --reserves.
-fn before_reserves(camp: Camp, size: TeamSize, findings: Review) -> Text {
-  section("Team of {size} by tied ranks", team_lines(camp, findings.full.by_ranks, size))
-}
-
-fn after_reserves(camp: Camp, findings: Review, decision_count: Int) -> Text {
+// Returns the sections that follow the team's.
+fn supporting_sections(camp: Camp, findings: Review, decision_count: Int) -> List<Text> {
   proved require team.is_ordered_cut(findings.full.by_ranks.places, findings.full.by_ranks.verdicts)
 
   full = findings.full
-  rest_of_team =
-    unranked_line(camp, full.by_ranks) + test_warnings(camp) + absence_warnings(camp, findings)
   var sections: List<Text> = [
-    rest_of_team,
     section("What each place depends on", dependences(camp, findings)),
     section("Places that depend on the formula", formula_changes(camp, full)),
     section("With each test left out", left_out(camp, findings)),
@@ -324,13 +333,11 @@ fn after_reserves(camp: Camp, findings: Review, decision_count: Int) -> Text {
     sections.push(section("Missed papers", missed_papers(camp, full.by_ranks, papers)))
   }
 
-  sections += [
+  sections + [
     section("Standings by tied ranks", standings(camp, full)),
     section("Older standings, by scaling", older_standings(camp, full)),
     section("Rules", rules),
   ]
-
-  sections.join("\n")
 }
 
 pub fn write(
@@ -342,12 +349,13 @@ pub fn write(
 ) -> Text {
   proved require review.is_review_of(findings, camp, size)
 
-  before_reserves(camp, size, findings)
-    + reserve_lines(camp, findings.full.by_ranks, size, reserve_count)
-    + after_reserves(camp, findings, decision_count)
+  team_section(camp, size, findings, reserve_count)
+    + "\n"
+    + supporting_sections(camp, findings, decision_count).join("\n")
 }
 
-// The report with --reserves is the report without it, with the reserves' lines put in.
+// The report with --reserves is the report without it, with the reserves' lines put in after those
+// about the team's places.
 pub proof fn reserves_change_nothing_else(
   camp: Camp,
   size: TeamSize,
@@ -359,7 +367,7 @@ pub proof fn reserves_change_nothing_else(
   claim if write(camp, size, findings, decision_count) returns plain
       and write(camp, size, findings, decision_count, count) returns whole
       and reserve_lines(camp, findings.full.by_ranks, size, count) returns added
-      and before_reserves(camp, size, findings) returns start {
+      and section(team_title(size), team_lines(camp, findings.full.by_ranks, size)) returns start {
     whole.bytes == plain.bytes[..start.size] + added.bytes + plain.bytes[start.size..]
   }
 }
