@@ -197,24 +197,34 @@ fn list_tests(camp: Camp, tests: [Size]) -> Text {
 // Lists everyone who has a place, or a tie for one, in any of the selections.
 fn dependences(camp: Camp, findings: Review) -> Text {
   var rows: List<List<Text>> = [
-    ["Student", "Team", "Secure", "Formula", "Tests, by tied ranks", "Tests, by scaling"],
+    [
+      "Student",
+      "Team",
+      "Secure",
+      "Formula",
+      "Tests, by tied ranks",
+      "Tests, by scaling",
+      "Re-mark",
+    ],
   ]
 
-  if findings.remarks is not none { rows[0].push("Re-mark") }
   for student in team.in_order(findings.full.by_ranks.places) {
     if not dependence.is_contender(findings, student) { continue }
     depends = dependence.of(findings, student)
-    var row: List<Text> = [
+    rows.push([
       camp.students[student],
       findings.full.by_ranks.verdicts[student].label,
       if dependence.is_secure(findings, student) { "yes" } else { "no" },
       if depends.on_formula { "matters" } else { "-" },
       list_tests(camp, depends.tests_by_ranks),
       list_tests(camp, depends.tests_by_scaling),
-    ]
+      or_dash(depends.remark),
+    ])
+  }
 
-    if findings.remarks is not none { row.push(or_dash(depends.remark)) }
-    rows.push(row)
+  // The last column is only shown with --remark.
+  if findings.remarks is none {
+    for edit row in rows { _ = row.pop() }
   }
 
   "A test is named if leaving it out changes the student's team place.\n"
