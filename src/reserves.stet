@@ -37,17 +37,21 @@ spec fn is_labeled_right(reserve: Reserve, made: Selection, size: Int) -> Bool {
       == any other in 0..made.places.size { is_level_with(made, other, reserve.student) }
 }
 
+spec fn is_called(called: [Reserve], student: Int) -> Bool {
+  any reserve in called { reserve.student == student }
+}
+
 spec fn is_list_of(called: [Reserve], made: Selection, size: Int, count: Int) -> Bool {
   (every reserve in called {
     reserve.student < made.places.size and is_labeled_right(reserve, made, size)
   })
     and every student in 0..made.places.size {
-      (any reserve in called { reserve.student == student })
+      is_called(called, student)
         == (is_waiting(made, student) and turn(made, size, student) <= count)
     }
 }
 
-fn number(made: Selection, size: TeamSize, student: Size) -> Int {
+fn number_of(made: Selection, size: TeamSize, student: Size) -> Int {
   claim result == turn(made, size, student)
 
   if made.verdicts[student] == :unresolved { return 1 }
@@ -66,30 +70,23 @@ fn number(made: Selection, size: TeamSize, student: Size) -> Int {
   ahead + 1
 }
 
-fn as_reserve(made: Selection, size: TeamSize, student: Size) -> Reserve {
-  claim result.student == student and is_labeled_right(result, made, size)
+// Returns none unless the student is waiting, with a number of at most `count`.
+fn as_reserve(made: Selection, size: TeamSize, count: Count, student: Size) -> Reserve? {
+  claim (result is not none) == (is_waiting(made, student) and turn(made, size, student) <= count)
+  claim if result is some(reserve) {
+    reserve.student == student and is_labeled_right(reserve, made, size)
+  }
+
+  if made.verdicts[student] is :selected | :unranked { return none }
+  number = number_of(made, size, student)
+  if number > count { return none }
 
   var is_tied = false
   for other, place in made.places {
     if other != student and place == made.places[student] { is_tied = true }
   }
 
-  Reserve { student, number: number(made, size, student), is_tied }
-}
-
-fn students_to_call(made: Selection, size: TeamSize, count: Count) -> List<Size> {
-  claim team.is_best_first(result, made.places)
-  claim every student in 0..made.places.size {
-    result.has(student) == (is_waiting(made, student) and turn(made, size, student) <= count)
-  }
-
-  claim every later in 0..result.size {
-    every earlier in 0..later { result[earlier] != result[later] }
-  }
-
-  team.in_order(made.places).filter(student => {
-    made.verdicts[student] is :unresolved | :out and number(made, size, student) <= count
-  })
+  Reserve { student, number, is_tied }
 }
 
 // Lists the students who have a score, weren't selected and have a number of at most `count`, best
@@ -105,7 +102,7 @@ pub fn of(made: Selection, size: TeamSize, count: Count) -> List<Reserve> {
     }
   }
 
-  students_to_call(made, size, count).map(student => as_reserve(made, size, student))
+  team.in_order(made.places).filter_map(student => as_reserve(made, size, count, student))
 }
 
 // All who are selected stand higher than a student who is waiting.
@@ -170,10 +167,6 @@ pub proof fn nobody_is_passed_over(
   if is_waiting(made, student) and is_waiting(made, reserve.student) {
     turns_follow_places(made, size, student, reserve.student)
   }
-}
-
-spec fn is_called(called: [Reserve], student: Int) -> Bool {
-  any reserve in called { reserve.student == student }
 }
 
 // `is_going` says who is on the team, once the coaches have filled any open places from the tie.
