@@ -377,7 +377,9 @@ pub proof fn reserves_change_nothing_else(
   claim if write(camp, size, findings, decision_count) returns plain
       and write(camp, size, findings, decision_count, count) returns whole
       and reserve_lines(camp, findings.full.by_ranks, size, count) returns added
-      and section(team_title(size), team_lines(camp, findings.full.by_ranks, size)) returns start {
+      and team_title(size) returns title
+      and team_lines(camp, findings.full.by_ranks, size) returns places
+      and section(title, places) returns start {
     whole.bytes == plain.bytes[..start.size] + added.bytes + plain.bytes[start.size..]
   }
 }
