@@ -9,6 +9,7 @@
 import csv
 import unicode
 import ./camp { Total }
+import ./naming { is_name, is_summary, name_key }
 
 pub type Mark = u32
 type Top = Mark where 1 <= it <= 100
@@ -26,30 +27,6 @@ pub data Invalid { line: Int, message: Text }
 // The positions of one test's columns.
 data Columns { test: Text, positions: List<Size> }
 data Row { line: Int, student: Text, papers: List<Paper> }
-
-// Names have the same key if they differ only in case, in spacing, in the kind of apostrophe or in
-// invisible characters, which a pasted name often has.
-fn name_key(name: Str) -> Text {
-  var visible = ""
-  for c in name.chars {
-    if not unicode.is_default_ignorable(c) { visible.push_char(c) }
-  }
-
-  // The apostrophes come last, since folding the case of ŉ makes one.
-  unicode.name_key(unicode.words(visible).join(" "))
-    .replace("\u{2019}", "'")
-    .replace("\u{2018}", "'")
-    .replace("\u{2bc}", "'")
-}
-
-fn is_name(name: Str) -> Bool {
-  not name_key(name).is_empty() and not name.chars.any(c => c.is_unsafe_to_print())
-}
-
-// These name the rows and columns that a spreadsheet works out from the others.
-const summary_words: [Str] = ["total", "sum", "average", "mean", "median", "maximum"]
-
-fn is_summary(name: Str) -> Bool { summary_words.has(name_key(name)) }
 
 spec fn has_no_summary(header: [Text]) -> Bool {
   every position in 1..header.size {
