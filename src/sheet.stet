@@ -24,52 +24,61 @@ pub data Sheet { students: List<Text>, tests: List<Test>, full_marks: List<Total
 
 pub data Invalid { line: Int, message: Text }
 
+// One row of the file, with its cells trimmed, and the number that a refusal gives for it.
+data Line { number: Int, cells: List<Text> }
+
 // The positions of one test's columns.
-data Columns { test: Text, positions: List<Size> }
+data Columns { name: Text, positions: List<Size> }
+
+// `headings` has every cell of the first row, including "student".
+data Header { headings: List<Text>, tests: List<Columns> }
+
 data Row { line: Int, student: Text, papers: List<Paper> }
 
-spec fn has_no_summary(header: [Text]) -> Bool {
-  every position in 1..header.size {
-    (test, problem) = header[position].cut_last(':')
+fn Line.invalid(self, take message: Text) -> Invalid { Invalid { line: @number, message } }
+
+spec fn has_no_summary(headings: [Text]) -> Bool {
+  every position in 1..headings.size {
+    (test, problem) = headings[position].cut_last(':')
     not is_summary(unicode.trim(test)) and not is_summary(unicode.trim(problem else ""))
   }
 }
 
-fn read_header(cells: [Text], line: Int) -> List<Columns> {
-  claim if succeeds { has_no_summary(cells) }
+fn read_header(line: Line) -> Header {
+  claim if succeeds {
+    result.headings == line.cells and has_no_summary(result.headings)
+  }
 
-  if name_key(cells[0]) != "student" {
-    fail Invalid { line, message: "the first column has to be headed \"student\"" }
+  headings = line.cells
+  if name_key(headings[0]) != "student" {
+    fail line.invalid("the first column has to be headed \"student\"")
   }
 
   var tests = Map<Text, Columns>(), problems = Set<(Text, Text)>()
-  for position in 1..cells.size {
-    heading = cells[position]
+  for position in 1..headings.size {
+    heading = headings[position]
     (before, after) = heading.cut_last(':')
     test = unicode.trim(before)
     problem = unicode.trim(after else "")
     if not is_name(test) or not is_name(problem) {
-      fail Invalid { line, message: "the heading \"{heading}\" isn't of the form TEST:PROBLEM" }
+      fail line.invalid("the heading \"{heading}\" isn't of the form TEST:PROBLEM")
     }
 
     if is_summary(test) or is_summary(problem) {
-      message = "the heading \"{heading}\" looks like a summary. Delete the column"
-      fail Invalid { line, message }
+      fail line.invalid("the heading \"{heading}\" looks like a summary. Delete the column")
     }
 
     key = name_key(test)
     if not problems.add((key, name_key(problem))) {
-      fail Invalid { line, message: "there are two columns for {heading}" }
+      fail line.invalid("there are two columns for {heading}")
     }
 
-    tests.get_or_insert(key, Columns { test, positions: [] }).positions.push(position)
+    tests.get_or_insert(key, Columns { name: test, positions: [] }).positions.push(position)
   }
 
-  if tests.is_empty() {
-    fail Invalid { line, message: "there are no columns of marks" }
-  }
+  if tests.is_empty() { fail line.invalid("there are no columns of marks") }
 
-  tests.values()
+  Header { headings, tests: tests.values() }
 }
 
 fn says_excused(cell: Str) -> Bool { cell.equals_no_case_ascii("excused") }
@@ -102,70 +111,71 @@ spec fn is_row_of(row: Row, cells: [Text], tests: [Columns]) -> Bool {
     and every at, test in tests { is_written(row.papers[at], cells, test.positions) }
 }
 
-fn read_paper(cells: [Text], columns: Columns, header: [Text], line: Int) -> Paper {
-  claim if succeeds { is_written(result, cells, columns.positions) }
+fn read_paper(line: Line, header: Header, test: Columns) -> Paper {
+  claim if succeeds { is_written(result, line.cells, test.positions) }
 
-  if columns.positions.any(at => says_excused(cells[at])) {
-    if columns.positions.all(at => says_excused(cells[at]) or cells[at].is_empty()) {
-      return :excused
-    }
+  cells = line.cells
+  if test.positions.any(at => says_excused(cells[at])) {
+    if test.positions.all(at => says_excused(cells[at]) or cells[at].is_empty()) { return :excused }
 
-    message = "{cells[0]} is excused from {columns.test}, but its other cells aren't blank"
-    fail Invalid { line, message }
+    fail line.invalid("{cells[0]} is excused from {test.name}, but its other cells aren't blank")
   }
 
-  :marked(columns.positions.map(at => {
+  :marked(test.positions.map(at => {
     read_mark(cells[at]) else {
-      found = quoted(cells[at])
+      found = "{quoted(cells[at])} for {header.headings[at]}"
       expected = "a whole number from 0 to {Mark.max_value()} or \"excused\""
-      fail Invalid { line, message: "{cells[0]} has {found} for {header[at]}, not {expected}" }
+      fail line.invalid("{cells[0]} has {found}, not {expected}")
     }
   }))
 }
 
-fn check_width(cells: [Text], header: [Text], line: Int) {
-  if cells.size != header.size {
-    message = "the header has {header.size} cells, but this row has {cells.size}"
-    fail Invalid { line, message }
+fn check_width(line: Line, header: Header) {
+  width = header.headings.size
+  if line.cells.size != width {
+    fail line.invalid("the header has {width} cells, but this row has {line.cells.size}")
   }
 }
 
-fn read_row(cells: [Text], tests: [Columns], header: [Text], line: Int) -> Row {
+fn read_row(line: Line, header: Header) -> Row {
   claim if succeeds {
-    is_row_of(result, cells, tests) and not is_summary(result.student)
+    is_row_of(result, line.cells, header.tests) and not is_summary(result.student)
   }
+
+  student = line.cells[0]
 
   // This comes first, or the coach would be asked to mend a summary's decimals and blanks.
-  if is_summary(cells[0]) {
+  if is_summary(student) {
     advice = "Delete the row, or give a student's fuller name"
-    fail Invalid { line, message: "\"{cells[0]}\" looks like a summary. {advice}" }
+    fail line.invalid("\"{student}\" looks like a summary. {advice}")
   }
 
-  check_width(cells, header, line)
-  if not is_name(cells[0]) {
-    fail Invalid { line, message: "the student's name is blank or has a control character" }
+  check_width(line, header)
+  if not is_name(student) {
+    fail line.invalid("the student's name is blank or has a control character")
   }
 
-  Row { line, student: cells[0], papers: tests.map(test => read_paper(cells, test, header, line)) }
+  papers = header.tests.map(test => read_paper(line, header, test))
+  Row { line: line.number, student, papers }
 }
 
 // Returns each test's top marks, in the order of its problems.
-fn read_tops(cells: [Text], tests: [Columns], header: [Text], line: Int) -> List<List<Top>> {
+fn read_tops(line: Line, header: Header) -> List<List<Top>> {
   claim if succeeds {
-    result.size == tests.size and every at, test in tests {
+    result.size == header.tests.size and every at, test in header.tests {
       result[at].size == test.positions.size and every problem, position in test.positions {
-        cells.get(position) is some(cell)
+        line.cells.get(position) is some(cell)
           and cell.parse_digits(10) is some(number)
           and number == result[at][problem]
       }
     }
   }
 
-  check_width(cells, header, line)
-  tests.map(test => test.positions.map(at => {
-    read_top(cells[at]) else {
-      found = "{quoted(cells[at])} for {header[at]}"
-      fail Invalid { line, message: "the top marks have {found}, not a whole number from 1 to 100" }
+  check_width(line, header)
+  header.tests.map(test => test.positions.map(at => {
+    read_top(line.cells[at]) else {
+      found = "{quoted(line.cells[at])} for {header.headings[at]}"
+      fail line.invalid("the top marks have {found}, not a whole number from 1 to 100")
     }
   }))
 }
@@ -180,7 +190,7 @@ spec fn is_within_tops(row: Row, tops: [List<Top>]) -> Bool {
   }
 }
 
-fn check_marks(row: Row, tops: [List<Top>], tests: [Columns], header: [Text]) {
+fn check_marks(row: Row, header: Header, tops: [List<Top>]) {
   claim succeeds == is_within_tops(row, tops)
 
   for test, paper in row.papers {
@@ -188,7 +198,7 @@ fn check_marks(row: Row, tops: [List<Top>], tests: [Columns], header: [Text]) {
     for problem, mark in marks {
       top = tops[test][problem]
       if mark > top {
-        heading = header[tests[test].positions[problem]]
+        heading = header.headings[header.tests[test].positions[problem]]
         message = "{row.student} has {mark} for {heading}, which is out of {top}"
         fail Invalid { line: row.line, message }
       }
@@ -196,13 +206,13 @@ fn check_marks(row: Row, tops: [List<Top>], tests: [Columns], header: [Text]) {
   }
 }
 
-// Returns the next row's cells, trimmed. It skips the rows of empty cells that spreadsheets write.
-fn next_cells(edit reader: csv.Reader) -> List<Text>? {
+// Skips the rows of empty cells that spreadsheets write.
+fn next_line(edit reader: csv.Reader) -> Line? {
   loop {
     has_row = reader.next() catch e { fail Invalid { line: e.line, message: "{e.kind.message()}" } }
     if not has_row { return none }
     cells: List<Text> = reader.row.map(cell => copy unicode.trim(cell))
-    if cells.any(cell => not cell.is_empty()) { return cells }
+    if cells.any(cell => not cell.is_empty()) { return Line { number: reader.line, cells } }
   }
 }
 
@@ -213,17 +223,17 @@ spec fn holds_row(marks: Sheet, student: Int, row: Row) -> Bool {
   }
 }
 
-spec fn has_tests(marks: Sheet, columns: [Columns]) -> Bool {
-  marks.tests.size == columns.size and every at, test in marks.tests {
-    test.name == columns[at].test
-      and test.problem_count == columns[at].positions.size
+spec fn has_tests(marks: Sheet, header: Header) -> Bool {
+  marks.tests.size == header.tests.size and every at, test in marks.tests {
+    test.name == header.tests[at].name
+      and test.problem_count == header.tests[at].positions.size
       and test.papers.size == marks.students.size
   }
 }
 
 // Sorts the students by name, and gathers their papers by test.
-fn arrange(take rows: List<Row>, columns: [Columns]) -> Sheet {
-  claim has_tests(result, columns) and result.students.size == old rows.size
+fn arrange(take rows: List<Row>, header: Header) -> Sheet {
+  claim has_tests(result, header) and result.students.size == old rows.size
   claim result.full_marks is none
   claim every student in 0..result.students.size {
     any row in old rows { holds_row(result, student, row) }
@@ -236,9 +246,9 @@ fn arrange(take rows: List<Row>, columns: [Columns]) -> Sheet {
   rows.sort_by(row => name_key(row.student))
 
   var tests = List<Test>()
-  for at, test in columns {
+  for at, test in header.tests {
     papers = rows.map(row => row.papers[at])
-    tests.push(Test { name: test.test, problem_count: test.positions.size, papers })
+    tests.push(Test { name: test.name, problem_count: test.positions.size, papers })
   }
 
   marks = Sheet { students: rows.map(row => row.student), tests }
@@ -250,13 +260,13 @@ pub fn parse(text: Str) -> Sheet {
   // Each student's papers were read from one row, which has their name.
   claim if succeeds {
     every student in 0..result.students.size {
-      any read_row(_, _, _, _) returned row { holds_row(result, student, row) }
+      any read_row(_, _) returned row { holds_row(result, student, row) }
     }
   }
 
   // No row that was read is lost.
   claim if succeeds {
-    every read_row(_, _, _, _) returned row {
+    every read_row(_, _) returned row {
       any student in 0..result.students.size { holds_row(result, student, row) }
     }
   }
@@ -264,7 +274,7 @@ pub fn parse(text: Str) -> Sheet {
   claim if succeeds { read_row never failed }
 
   // A summary is never scored, as marks or as a student.
-  claim before read_row(_, _, headings, _) { has_no_summary(headings) }
+  claim before read_row(_, used) { has_no_summary(used.headings) }
   claim if succeeds {
     every name in result.students { not is_summary(name) }
   }
@@ -273,56 +283,48 @@ pub fn parse(text: Str) -> Sheet {
   // above its top.
   claim if succeeds { (result.full_marks is none) == read_tops never called }
   claim if succeeds {
-    every read_tops(_, _, _, _) returned tops {
+    every read_tops(_, _) returned tops {
       result.full_marks is some(full)
         and full.size == tops.size
         and (every test, own in tops { full[test] == own.sum(top => Int(top)) })
-        and every read_row(_, _, _, _) returned row { is_within_tops(row, tops) }
+        and every read_row(_, _) returned row { is_within_tops(row, tops) }
     }
   }
 
   var reader = csv.reader(text, ',')
-  header = next_cells(edit reader) else fail Invalid { line: 1, message: "the sheet is empty" }
-  header_line = reader.line
-  columns = read_header(header, header_line)
+  first = next_line(edit reader) else fail Invalid { line: 1, message: "the sheet is empty" }
+  header = read_header(first)
 
   var rows = List<Row>(), names = Set<Text>()
   var tops: List<List<Top>>? = none
-  while next_cells(edit reader) is some(cells) {
+  while next_line(edit reader) is some(line) {
     invariant every kept in rows {
-      any read_row(_, _, _, _) returned row { row == kept }
+      any read_row(_, _) returned row { row == kept }
     }
 
-    invariant every read_row(_, _, _, _) returned row { rows.has(row) }
+    invariant every read_row(_, _) returned row { rows.has(row) }
     invariant (tops is none) == read_tops never called
-    invariant every read_tops(_, _, _, _) returned given { tops == given }
+    invariant every read_tops(_, _) returned given { tops == given }
 
-    if name_key(cells[0]) == name_key("out of") {
-      if tops is not none {
-        fail Invalid { line: reader.line, message: "there's already an \"out of\" row" }
-      }
-
-      tops = read_tops(cells, columns, header, reader.line)
+    if name_key(line.cells[0]) == name_key("out of") {
+      if tops is not none { fail line.invalid("there's already an \"out of\" row") }
+      tops = read_tops(line, header)
       continue
     }
 
-    row = read_row(cells, columns, header, reader.line)
-    if not names.add(name_key(row.student)) {
-      fail Invalid { line: reader.line, message: "{row.student} already has a row" }
-    }
+    row = read_row(line, header)
+    if not names.add(name_key(row.student)) { fail line.invalid("{row.student} already has a row") }
 
     rows.push(row)
   }
 
-  if rows.is_empty() {
-    fail Invalid { line: header_line, message: "no students follow the header" }
-  }
+  if rows.is_empty() { fail first.invalid("no students follow the header") }
 
-  given = tops else return arrange(rows, columns)
+  given = tops else return arrange(rows, header)
 
   // The top marks may come last, so no mark can be checked until now.
-  for row in rows { check_marks(row, given, columns, header) }
+  for row in rows { check_marks(row, header, given) }
 
   full_marks: List<Total> = given.map(test => test.sum(top => Int(top)))
-  Sheet { ..arrange(rows, columns), full_marks }
+  Sheet { ..arrange(rows, header), full_marks }
 }
