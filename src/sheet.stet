@@ -180,6 +180,8 @@ fn read_tops(line: Line, header: Header) -> List<List<Top>> {
   }))
 }
 
+fn full_marks_of(tops: [List<Top>]) -> List<Total> { tops.map(test => test.sum(top => Int(top))) }
+
 spec fn is_within_tops(row: Row, tops: [List<Top>]) -> Bool {
   every test, paper in row.papers {
     if paper is :marked(marks) {
@@ -232,9 +234,9 @@ spec fn has_tests(marks: Sheet, header: Header) -> Bool {
 }
 
 // Sorts the students by name, and gathers their papers by test.
-fn arrange(take rows: List<Row>, header: Header) -> Sheet {
+fn arrange(take rows: List<Row>, header: Header, take full_marks: List<Total>?) -> Sheet {
   claim has_tests(result, header) and result.students.size == old rows.size
-  claim result.full_marks is none
+  claim result.full_marks == old full_marks
   claim every student in 0..result.students.size {
     any row in old rows { holds_row(result, student, row) }
   }
@@ -251,7 +253,7 @@ fn arrange(take rows: List<Row>, header: Header) -> Sheet {
     tests.push(Test { name: test.name, problem_count: test.positions.size, papers })
   }
 
-  marks = Sheet { students: rows.map(row => row.student), tests }
+  marks = Sheet { students: rows.map(row => row.student), tests, full_marks }
   prove every student, row in rows { holds_row(marks, student, row) }
   marks
 }
@@ -320,11 +322,10 @@ pub fn parse(text: Str) -> Sheet {
 
   if rows.is_empty() { fail first.invalid("no students follow the header") }
 
-  given = tops else return arrange(rows, header)
-
   // The top marks may come last, so no mark can be checked until now.
-  for row in rows { check_marks(row, header, given) }
+  if tops is some(given) {
+    for row in rows { check_marks(row, header, given) }
+  }
 
-  full_marks: List<Total> = given.map(test => test.sum(top => Int(top)))
-  Sheet { ..arrange(rows, header), full_marks }
+  arrange(rows, header, tops.map(given => full_marks_of(given)))
 }
