@@ -1,9 +1,7 @@
 import ./drawn { Drawn }
-import ./helpers { camp_of }
+import ./helpers { camp_of, reviewed }
 import ./model
-import ./older
 import ./review
-import ./sheet
 
 fn pairs(rows: [Str], size: Int) -> List<Text> {
   camp = camp_of(rows)
@@ -37,7 +35,7 @@ test "there's nothing to list if everyone gets the same verdict" {
 
 // Returns the decisions, so that a test can see which kinds it has met.
 fn expect_model(camp: Drawn) -> List<model.Decision> {
-  findings = review.of(older.total_papers(sheet.parse(camp.sheet())), camp.seats)
+  (_, findings) = reviewed(camp)
   found = decisions(findings.full)
   expected = model.decisions(camp, model.selections(:by_ranks, camp).full)
   expect found.map(own => (Int(own.ahead), Int(own.behind)))

@@ -79,10 +79,8 @@ fn main() -> u8 {
     return report_error(2, "--remark needs the top marks, in a row named \"out of\"")
   }
 
-  trials =
-    marks.full_marks.map(full_marks => review.Trials { full_marks, remark_limit: options.remark })
   camp = older.total_papers(marks)
-  findings = review.of(camp, options.team, trials)
+  findings = review.of(camp, options.team, review.trials_for(marks.full_marks, options.remark))
   output = report.write(camp, options.team, findings, options.closest, options.reserves)
   io.with_stdout(add => add(output)) catch e {
     return report_error(3, "the report is incomplete: {e}")

@@ -28,10 +28,10 @@ test "Python separates scores that are too close for the report, or a float, to 
   expect found == [at(2, 10_000), at(1, 10_000)]
 }
 
-// Stands in for a Python module that someone has changed.
-type FakePython { totals: List<Total> = [], standings: List<Standing?> = [] }
+// Stands in for a Python module that someone has changed, and gives these answers to any question.
+type CannedPython { totals: List<Total> = [], standings: List<Standing?> = [] }
 
-FakePython is Older {
+CannedPython is Older {
   fn totals(self, _papers: [List<Mark>]) -> List<Total> { @totals }
   fn standings(self, _tests: [List<Total?>], _count: Size) -> List<Standing?> { @standings }
 }
@@ -40,7 +40,7 @@ fn accepts_totals(totals: List<Total>) -> Bool {
   sim.allow_panics(1)
   papers: List<Paper> = [:marked([7, 2]), :excused, :marked([0, 3])]
   test = sheet.Test { name: "A", problem_count: 2, papers }
-  _ = tasks.isolated(() => with Older = FakePython { totals } { total_test(test) }) catch _ {
+  _ = tasks.isolated(() => with Older = CannedPython { totals } { total_test(test) }) catch _ {
     return false
   }
 
@@ -56,7 +56,7 @@ test "a wrong total from Python stops the program" {
 fn accepts_standings(rows: [Str], answer: List<Standing?>) -> Bool {
   sim.allow_panics(1)
   camp = camp_of(rows)
-  _ = tasks.isolated(() => with Older = FakePython { standings: answer } {
+  _ = tasks.isolated(() => with Older = CannedPython { standings: answer } {
     standings(camp)
   }) catch _ {
     return false

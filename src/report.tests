@@ -1,8 +1,6 @@
 import ./drawn
-import ./helpers { camp_of }
+import ./helpers { camp_of, reviewed }
 import ./model_report
-import ./older
-import ./sheet
 
 // Returns the lines of the section whose title begins with `title`.
 fn section_of(
@@ -186,14 +184,7 @@ fn expect_model(camps: [drawn.Drawn]) -> List<Text> {
   var reports = List<Text>()
   for at, own in camps {
     count = 1 + at % 9
-    marks = sheet.parse(own.sheet())
-    camp = older.total_papers(marks)
-    trials = marks.full_marks.map(full_marks => review.Trials {
-      full_marks,
-      remark_limit: own.remark_limit(),
-    })
-
-    findings = review.of(camp, own.seats, trials)
+    (camp, findings) = reviewed(own)
     reserve_count = reserves.Count.of(at % 7)
     printed = write(camp, own.seats, findings, count, reserve_count)
     expect model_report.lines_of(printed) == model_report.expected(own, count, reserve_count)

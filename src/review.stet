@@ -10,6 +10,11 @@ import ./team { TeamSize }
 // Says which other totals to try. `full_marks` has an item for each test.
 pub data Trials { full_marks: List<Total>, remark_limit: remark.Limit? }
 
+// Without top marks, there's nothing to try.
+pub fn trials_for(full_marks: List<Total>?, remark_limit: remark.Limit?) -> Trials? {
+  Trials { full_marks: try full_marks, remark_limit }
+}
+
 // `without` has an item for each test, made with that test left out. `missed` is none if there are
 // no top marks, and `remarks` is none if they weren't asked for.
 pub data Review {

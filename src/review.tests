@@ -5,16 +5,13 @@ import tasks
 import ./camp { Total }
 import ./dependence
 import ./drawn { Drawn }
-import ./helpers { camp_of }
+import ./helpers { camp_of, reviewed }
 import ./model
 import ./older { Older, Standing }
 import ./sheet
 
 fn expect_model(camp: Drawn) {
-  marks = sheet.parse(camp.sheet())
-  trials =
-    marks.full_marks.map(full_marks => Trials { full_marks, remark_limit: camp.remark_limit() })
-  found = of(older.total_papers(marks), camp.seats, trials)
+  (_, found) = reviewed(camp)
   ranked = model.selections(:by_ranks, camp)
   scaled = model.selections(:by_scaling, camp)
   expect found.full.by_ranks == ranked.full and found.full.by_scaling == scaled.full
@@ -42,9 +39,9 @@ test "the review matches the model on a thousand camps of any shape" {
 }
 
 // Averages totals out of 10, and counts an absence as a zero if it's told to.
-type FakePython { scores_absences: Bool }
+type AveragingPython { scores_absences: Bool }
 
-FakePython is Older {
+AveragingPython is Older {
   fn totals(self, _papers: [List<sheet.Mark>]) -> List<Total> { [] }
 
   fn standings(self, tests: [List<Total?>], student_count: Size) -> List<Standing?> {
@@ -60,11 +57,11 @@ FakePython is Older {
 test "an absence that Python scores as a zero stops the program" {
   sim.allow_panics(1)
   camp = camp_of(["a 8 6 1", "b 4 - 2"])
-  expect tasks.isolated(() => with Older = FakePython { scores_absences: false } {
+  expect tasks.isolated(() => with Older = AveragingPython { scores_absences: false } {
     of(camp, 1)
   }) succeeds
 
-  expect tasks.isolated(() => with Older = FakePython { scores_absences: true } {
+  expect tasks.isolated(() => with Older = AveragingPython { scores_absences: true } {
     of(camp, 1)
   }) fails tasks.StopReport { .. }
 }
