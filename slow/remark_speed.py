@@ -6,43 +6,36 @@ It needs an optimized build, which the scripts in test/ don't always get:
     stet build && PROGRAM=tmp/main slow/remark_speed.py
 """
 
-import os
 import random
-import subprocess
+import sys
 import time
+from pathlib import Path
 
-STUDENTS, TESTS, PROBLEMS, ABSENCES = 100, 12, 3, 60
+sys.path.insert(0, str(Path(__file__).resolve().parent.parent / "test"))
+
+from program import EXCUSED, PROBLEMS, TESTS, TOP, run
+
+STUDENTS, ABSENCES = 100, 60
 rng = random.Random(1)
-papers = [(student, test) for student in range(STUDENTS) for test in range(TESTS)]
-absent = set(rng.sample(papers, ABSENCES))
+students = [f"s{number}" for number in range(STUDENTS)]
+absent = set(rng.sample([(student, test) for student in students for test in TESTS], ABSENCES))
 
 
-def run(draw_mark):
-    rows = [["student"] + [f"T{test}:{n}" for test in range(TESTS) for n in range(PROBLEMS)]]
-    rows.append(["out of"] + ["7"] * (TESTS * PROBLEMS))
-    for student in range(STUDENTS):
-        cells = [
-            "excused" if (student, test) in absent else str(draw_mark())
-            for test in range(TESTS)
-            for _ in range(PROBLEMS)
-        ]
-        rows.append([f"s{student}"] + cells)
+def time_remarks(draw_mark):
+    def paper(student, test):
+        return EXCUSED if (student, test) in absent else [draw_mark() for _ in range(PROBLEMS)]
 
+    sheet = {student: [paper(student, test) for test in TESTS] for student in students}
     start = time.monotonic()
-    report = subprocess.run(
-        [os.environ["PROGRAM"], "-", "--remark", "7"],
-        input="\n".join(",".join(row) for row in rows),
-        capture_output=True,
-        text=True,
-        check=True,
-    ).stdout
+    sections = run(sheet, "--remark", "7", has_top_marks=True)
     seconds = time.monotonic() - start
     print(f"{seconds:.2f} s")
-    assert "Changes to the team" in report and "Had they sat it" in report, report
+    assert "Changes to the team" in sections["Papers to re-mark"][0], sections
+    assert "Had they sat it" in sections["Missed papers"][0], sections
     assert seconds < 5, seconds
 
 
-run(lambda: rng.randrange(8))
+time_remarks(lambda: rng.randrange(TOP + 1))
 
 # If all the marks are the same, every tiebreak is needed, and most re-marks are listed.
-run(lambda: 3)
+time_remarks(lambda: 3)

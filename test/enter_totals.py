@@ -1,16 +1,16 @@
 #!/usr/bin/env python3
 """Runs --remark 7 on 100 students, and then enters totals that it lists and runs again."""
 
-import os
 import random
 import re
-import subprocess
 
-STUDENTS, TESTS, PROBLEMS, TOP, ABSENCES = 100, 12, 3, 7, 60
+import program
+from program import EXCUSED, PROBLEMS, TESTS, TOP
+
+STUDENTS, ABSENCES = 100, 60
 rng = random.Random(1)
 students = [f"s{number}" for number in range(STUDENTS)]
-tests = [f"T{number}" for number in range(TESTS)]
-papers = [(student, test) for student in students for test in tests]
+papers = [(student, test) for student in students for test in TESTS]
 totals = {paper: rng.randrange(PROBLEMS * TOP + 1) for paper in papers}
 for paper in rng.sample(papers, ABSENCES):
     totals[paper] = None
@@ -18,27 +18,18 @@ for paper in rng.sample(papers, ABSENCES):
 
 def cells(total):
     if total is None:
-        return ["excused"] * PROBLEMS
-    return [str(min(TOP, max(0, total - TOP * problem))) for problem in range(PROBLEMS)]
+        return EXCUSED
+    return [min(TOP, max(0, total - TOP * problem)) for problem in range(PROBLEMS)]
 
 
 def run(totals, *options):
     """Returns each section's lines, split into cells. Top marks are only given with options."""
-    rows = [["student"] + [f"{test}:{n}" for test in tests for n in range(PROBLEMS)]]
-    for student in students:
-        rows.append([student] + [cell for test in tests for cell in cells(totals[student, test])])
-    if options:
-        rows.append(["out of"] + [str(TOP)] * (TESTS * PROBLEMS))
-
-    report = subprocess.run(
-        [os.environ["PROGRAM"], "-", *options],
-        input="\n".join(",".join(row) for row in rows),
-        capture_output=True,
-        text=True,
-        check=True,
-    ).stdout
-    sections = [part.splitlines() for part in report.split("\n\n")]
-    return {lines[0]: [re.split("  +", line.strip()) for line in lines[2:]] for lines in sections}
+    sheet = {student: [cells(totals[student, test]) for test in TESTS] for student in students}
+    sections = program.run(sheet, *options, has_top_marks=bool(options))
+    return {
+        title: [re.split("  +", line.strip()) for line in lines]
+        for title, lines in sections.items()
+    }
 
 
 def verdicts(sections):

@@ -1,33 +1,25 @@
 #!/usr/bin/env python3
 """Runs the built program on a camp far larger than a real one, in which every student has a twin."""
 
-import os
 import random
-import subprocess
 
-PAIRS, TESTS, PROBLEMS = 1000, 12, 3
+from program import EXCUSED, PROBLEMS, TESTS, TOP, run
+
+PAIRS = 1000
 rng = random.Random(1)
 
 
 def paper():
     if rng.random() < 0.05:
-        return ["excused"] * PROBLEMS
-    return [str(rng.randrange(8)) for _ in range(PROBLEMS)]
+        return EXCUSED
+    return [rng.randrange(TOP + 1) for _ in range(PROBLEMS)]
 
 
-rows = [["student"] + [f"T{test}:{n}" for test in range(TESTS) for n in range(PROBLEMS)]]
+students = {}
 for pair in range(PAIRS):
-    cells = [cell for _ in range(TESTS) for cell in paper()]
-    rows += [[f"a{pair}"] + cells, [f"b{pair}"] + cells]
+    students[f"a{pair}"] = students[f"b{pair}"] = [paper() for _ in TESTS]
 
-report = subprocess.run(
-    [os.environ["PROGRAM"], "-", "--team", "7", "--reserves", str(2 * PAIRS)],
-    input="\n".join(",".join(row) for row in rows),
-    capture_output=True,
-    text=True,
-    check=True,
-).stdout
-sections = {part.splitlines()[0]: part.splitlines()[2:] for part in report.split("\n\n")}
+sections = run(students, "--team", "7", "--reserves", str(2 * PAIRS))
 
 # Twins can't be separated, so an odd team has one place left over.
 selected, unresolved, *reserves = sections["Team of 7 by tied ranks"]
