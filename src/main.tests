@@ -31,12 +31,17 @@ fn golden_file(name: Str) -> Text {
   contents.utf8_lossy()
 }
 
-// Expects the sheet golden/NAME.csv to give the report golden/NAME.txt.
-fn expect_golden(name: Str, options: Str) {
+// Expects a sheet to give the report golden/NAME.txt.
+fn expect_report(input: Str, options: Str, name: Str) {
   with_tool(() => {
-    write_file("camp.csv", golden_file("{name}.csv"))
+    write_file("camp.csv", input)
     expect run_command("camp.csv {options}") == CommandResult { stdout: golden_file("{name}.txt") }
   })
+}
+
+// Expects the sheet golden/NAME.csv to give the report beside it.
+fn expect_golden(name: Str, options: Str) {
+  expect_report(golden_file("{name}.csv"), options, name)
 }
 
 test "a spreadsheet's export is read from standard input, with the default options" with scenarios {
@@ -76,7 +81,8 @@ test "a test with equal totals gets a warning, unless nobody sat it" with scenar
 }
 
 test "the example shows the papers that its last place hangs on" with scenarios {
-  expect_golden("camp", "--team 4 --remark 2")
+  input = example_sheet.utf8_lossy().replace("\nAmara,", "\nout of{",7".repeat(12)}\nAmara,")
+  expect_report(input, "--team 4 --remark 2", "camp")
 }
 
 test "one student's paper can swap two others" with scenarios {
@@ -118,7 +124,8 @@ test "there are no reserves if everyone with a score is selected" with scenarios
 }
 
 test "the reserves come before the warnings, and a change among them isn't a move" with scenarios {
-  expect_golden("reserves_and_remarks", "--team 1 --remark 1 --reserves 2")
+  input = golden_file("better_excused.csv")
+  expect_report(input, "--team 1 --remark 1 --reserves 2", "reserves_and_remarks")
 }
 
 test "the places that an unresolved tie will fill don't use up the reserves" with scenarios {
