@@ -9,23 +9,6 @@ const golden = embed "golden/"
 
 fn with_tool(scene: fn()) { scenarios.run(main, autostart: false, scene) }
 
-test "a team is chosen from the sheet" with scenarios {
-  with_tool(() => {
-    run = run_command("- --team 1", input: "student,A:1,A:2\nAna,7,2\nBo,excused,\nCy,4,4\n")
-    expect run.exit_code == 0 and run.stdout.contains("Selected: Ana\n")
-    expect run.stdout.contains("Ana      9 (1)") and run.stdout.contains("Bo       excused")
-  })
-}
-
-test "the example gives its whole report, in either order of rows" with scenarios {
-  lines = example_sheet.utf8_lossy().lines().map(line => copy line)
-  rows = each(copy lines[1..], lines[1..].reversed())
-  with_tool(() => {
-    expect run_command("- --team 4", input: "{lines[0]}\n{rows.join("\n")}")
-      == CommandResult { stdout: example_report.utf8_lossy() }
-  })
-}
-
 fn golden_file(name: Str) -> Text {
   (_, contents) = golden.first_where(file => file.0 == name) else panic("it's in golden/")
   contents.utf8_lossy()
@@ -44,6 +27,32 @@ fn expect_golden(name: Str, options: Str) {
   expect_report(golden_file("{name}.csv"), options, name)
 }
 
+// The team and its report
+
+test "a team is chosen from the sheet" with scenarios {
+  with_tool(() => {
+    run = run_command("- --team 1", input: "student,A:1,A:2\nAna,7,2\nBo,excused,\nCy,4,4\n")
+    expect run.exit_code == 0 and run.stdout.contains("Selected: Ana\n")
+    expect run.stdout.contains("Ana      9 (1)") and run.stdout.contains("Bo       excused")
+  })
+}
+
+test "the example gives its whole report, in either order of rows" with scenarios {
+  lines = example_sheet.utf8_lossy().lines().map(line => copy line)
+  rows = each(copy lines[1..], lines[1..].reversed())
+  with_tool(() => {
+    expect run_command("- --team 4", input: "{lines[0]}\n{rows.join("\n")}")
+      == CommandResult { stdout: example_report.utf8_lossy() }
+  })
+}
+
+test "the team has six places unless --team says otherwise" with scenarios {
+  input = "student,A:1\na,7\nb,6\nc,5\nd,4\ne,3\nf,2\ng,1\n"
+  with_tool(() => {
+    expect run_command("-", input: input).stdout.contains("Selected: a, b, c, d, e, f\n")
+  })
+}
+
 test "a spreadsheet's export is read from standard input, with the default options" with scenarios {
   input = "\u{feff}Student,Day 1:1,Day 2:1,day 1:2\r\n\"Li, Wei\", 7 ,3,7\r\nAn,7,7,2\r\n,,,\r\n"
     + "Bo,,5,Excused\r\nCy,7,1,1\r\nDi,2,6,2\r\nEd,3,2,0\r\nFa,1,4,0\r\nGu,0,0,0\r\n"
@@ -52,17 +61,46 @@ test "a spreadsheet's export is read from standard input, with the default optio
   })
 }
 
-test "--closest says how many decisions it leaves out that are just as close" with scenarios {
-  expect_golden("closest_cut_short", "--team 2 --closest 1")
-}
-
 test "the mark per problem can decide the last place" with scenarios {
   expect_golden("second_tiebreak", "--team 1")
+}
+
+test "--closest says how many decisions it leaves out that are just as close" with scenarios {
+  expect_golden("closest_cut_short", "--team 2 --closest 1")
 }
 
 test "a camp in which nobody has a score still gets a report" with scenarios {
   expect_golden("nobody_has_a_score", "--team 1 --remark 1 --reserves 1")
 }
+
+test "the largest marks and options are accepted" with scenarios {
+  most = Int.max_value()
+  input = "student,A:1,A:2\nAna,4294967295,4294967295\nBo,4294967295,4294967294\n"
+  with_tool(() => {
+    expect run_command("- --team {most}", input: input).stdout.contains("Selected: Ana, Bo\n")
+    expect run_command("- --team 1 --closest {most}", input: input).stdout
+      .contains("Selected: Ana\n")
+  })
+}
+
+test "the command prints the model's report" (
+  camp: Drawn,
+  count: drawn.Seats,
+  reserve_count: drawn.Seats?,
+) with scenarios {
+  with_tool(() => {
+    option = camp.remark_limit().map(limit => " --remark {limit}") else ""
+    reserves = reserve_count.map(wanted => " --reserves {wanted}") else ""
+    run = run_command(
+      "- --team {camp.seats} --closest {count}{option}{reserves}",
+      input: camp.sheet(),
+    )
+    expect run.exit_code == 0 and run.stderr == ""
+    expect model_report.lines_of(run.stdout) == model_report.expected(camp, count, reserve_count)
+  })
+}
+
+// Warnings
 
 test "the coaches are warned of an absence that beats full marks" with scenarios {
   expect_golden("better_excused", "--team 1")
@@ -79,6 +117,8 @@ test "the coaches are warned of a make-up test that one student sat alone" with 
 test "a test with equal totals gets a warning, unless nobody sat it" with scenarios {
   expect_golden("separates_nobody", "--team 1 --reserves 1")
 }
+
+// Re-marks and missed papers
 
 test "the example shows the papers that its last place hangs on" with scenarios {
   input = example_sheet.utf8_lossy().replace("\nAmara,", "\nout of{",7".repeat(12)}\nAmara,")
@@ -97,6 +137,17 @@ test "a larger re-mark can undo a smaller one, and cost another student their pl
 test "a re-mark can settle a tie, and a missed paper can give a first score" with scenarios {
   expect_golden("unresolved", "--team 2 --remark 1")
 }
+
+test "the largest --remark stops at zero and at full marks" with scenarios {
+  input = "student,A:1\nout of,100\nAl,100\nBo,0\n"
+  with_tool(() => {
+    run = run_command("- --team 1 --remark {Int.max_value()}", input: input)
+    expect run.stdout.contains("Al       A     100    -100     Al (unresolved), Bo (unresolved)\n")
+    expect run == run_command("- --team 1 --remark 100", input: input)
+  })
+}
+
+// Reserves
 
 test "the example's reserves follow its team" with scenarios {
   team = "Selected: Amara, Bilal, Chen, Farah\n"
@@ -136,39 +187,20 @@ test "the places that an unresolved tie will fill don't use up the reserves" wit
   expect_golden(name, options)
 }
 
-test "the command prints the model's report" (
-  camp: Drawn,
-  count: drawn.Seats,
-  reserve_count: drawn.Seats?,
-) with scenarios {
+// Names
+
+test "a student can't take two places by two kinds of apostrophe" with scenarios {
   with_tool(() => {
-    option = camp.remark_limit().map(limit => " --remark {limit}") else ""
-    reserves = reserve_count.map(wanted => " --reserves {wanted}") else ""
-    run = run_command(
-      "- --team {camp.seats} --closest {count}{option}{reserves}",
-      input: camp.sheet(),
-    )
-    expect run.exit_code == 0 and run.stderr == ""
-    expect model_report.lines_of(run.stdout) == model_report.expected(camp, count, reserve_count)
+    expect run_command("- --team 2", input: "student,A:1\nO'Neil,7\nO’Neil,7\nBo,3\n")
+      == CommandResult { exit_code: 1, stderr: "standings: line 3: O’Neil already has a row\n" }
   })
 }
 
-test "the team has six places unless --team says otherwise" with scenarios {
-  input = "student,A:1\na,7\nb,6\nc,5\nd,4\ne,3\nf,2\ng,1\n"
-  with_tool(() => {
-    expect run_command("-", input: input).stdout.contains("Selected: a, b, c, d, e, f\n")
-  })
+test "an apostrophe doesn't split a test in two, and names print as typed" with scenarios {
+  expect_golden("apostrophes", "--team 2")
 }
 
-test "the largest marks and options are accepted" with scenarios {
-  most = Int.max_value()
-  input = "student,A:1,A:2\nAna,4294967295,4294967295\nBo,4294967295,4294967294\n"
-  with_tool(() => {
-    expect run_command("- --team {most}", input: input).stdout.contains("Selected: Ana, Bo\n")
-    expect run_command("- --team 1 --closest {most}", input: input).stdout
-      .contains("Selected: Ana\n")
-  })
-}
+// Sheets that are refused
 
 test "a bad sheet exits with 1, and prints no report" with scenarios {
   with_tool(() => {
@@ -181,10 +213,9 @@ test "a bad sheet exits with 1, and prints no report" with scenarios {
   })
 }
 
-test "a blank is reported before an earlier mark that's above its top" with scenarios {
-  input = "student,A:1,A:2\nout of,7,7\nAn,8,0\nBo,3,\n"
-  stderr = "standings: line 4: Bo has a blank for A:2, "
-    + "not a whole number from 0 to 4294967295 or \"excused\"\n"
+test "a sheet with semicolons or tabs is refused for its first heading" with scenarios {
+  input = "student;A:1\nAn;7\nBo;3\n".replace(";", each(";", "\t"))
+  stderr = "standings: line 1: the first column has to be headed \"student\"\n"
   with_tool(() => {
     expect run_command("- --team 1", input: input) == CommandResult { exit_code: 1, stderr }
   })
@@ -198,28 +229,18 @@ test "a paper that's both excused and marked exits with 1" with scenarios {
   })
 }
 
-test "a sheet with semicolons or tabs is refused for its first heading" with scenarios {
-  input = "student;A:1\nAn;7\nBo;3\n".replace(";", each(";", "\t"))
-  stderr = "standings: line 1: the first column has to be headed \"student\"\n"
+test "a mark above its top exits with 1" with scenarios {
+  input = "student,T1:1,T1:2\nAl,7,7\nBo,77,0\nCy,3,0\nout of,7,7\n"
+  stderr = "standings: line 3: Bo has 77 for T1:1, which is out of 7\n"
   with_tool(() => {
     expect run_command("- --team 1", input: input) == CommandResult { exit_code: 1, stderr }
   })
 }
 
-test "a student can't take two places by two kinds of apostrophe" with scenarios {
-  with_tool(() => {
-    expect run_command("- --team 2", input: "student,A:1\nO'Neil,7\nO’Neil,7\nBo,3\n")
-      == CommandResult { exit_code: 1, stderr: "standings: line 3: O’Neil already has a row\n" }
-  })
-}
-
-test "an apostrophe doesn't split a test in two, and names print as typed" with scenarios {
-  expect_golden("apostrophes", "--team 2")
-}
-
-test "a mark above its top exits with 1" with scenarios {
-  input = "student,T1:1,T1:2\nAl,7,7\nBo,77,0\nCy,3,0\nout of,7,7\n"
-  stderr = "standings: line 3: Bo has 77 for T1:1, which is out of 7\n"
+test "a blank is reported before an earlier mark that's above its top" with scenarios {
+  input = "student,A:1,A:2\nout of,7,7\nAn,8,0\nBo,3,\n"
+  stderr = "standings: line 4: Bo has a blank for A:2, "
+    + "not a whole number from 0 to 4294967295 or \"excused\"\n"
   with_tool(() => {
     expect run_command("- --team 1", input: input) == CommandResult { exit_code: 1, stderr }
   })
@@ -245,6 +266,17 @@ test "a column of totals exits with 1, and can't make a place secure" with scena
   })
 }
 
+// Command lines that are refused
+
+test "a bad command line or a missing file exits with 2" with scenarios {
+  with_tool(() => {
+    stderr = "standings: \"missing.csv\": no such file or folder\n"
+    expect run_command("missing.csv") == CommandResult { exit_code: 2, stderr }
+    expect run_command("").exit_code == 2
+    expect run_command("- --team 0", input: "student,A:1\nAna,1\n").exit_code == 2
+  })
+}
+
 test "--remark needs top marks, and a limit of at least 1" with scenarios {
   stderr = "standings: --remark needs the top marks, in a row named \"out of\"\n"
   with_tool(() => {
@@ -263,23 +295,5 @@ test "--reserves has to be a whole number of at least 1" with scenarios {
     }
 
     expect run_command("- --team 1 --reserves 0", input: input).stderr.contains("at least 1")
-  })
-}
-
-test "the largest --remark stops at zero and at full marks" with scenarios {
-  input = "student,A:1\nout of,100\nAl,100\nBo,0\n"
-  with_tool(() => {
-    run = run_command("- --team 1 --remark {Int.max_value()}", input: input)
-    expect run.stdout.contains("Al       A     100    -100     Al (unresolved), Bo (unresolved)\n")
-    expect run == run_command("- --team 1 --remark 100", input: input)
-  })
-}
-
-test "a bad command line or a missing file exits with 2" with scenarios {
-  with_tool(() => {
-    stderr = "standings: \"missing.csv\": no such file or folder\n"
-    expect run_command("missing.csv") == CommandResult { exit_code: 2, stderr }
-    expect run_command("").exit_code == 2
-    expect run_command("- --team 0", input: "student,A:1\nAna,1\n").exit_code == 2
   })
 }
