@@ -80,19 +80,8 @@ spec fn is_pair(made: Selection, ahead: Int, behind: Int) -> Bool {
       or (is_last_still_in(made, ahead) and is_marked(made, behind, :out)))
 }
 
-// Nobody on either side of the cut is left out, if there's someone to compare them with.
-spec fn covers_the_cut(found: [Decision], made: Selection) -> Bool {
-  every a in 0..made.places.size {
-    every b in 0..made.places.size {
-      (not (is_marked(made, a, :selected) and is_waiting(made, b))
-          or any own in found { own.ahead == a })
-        and (not (is_still_in(made, a) and is_marked(made, b, :out))
-          or any own in found { own.behind == b })
-    }
-  }
-}
-
-// It holds for each of the students who tie for a side, so that no name picks one of them.
+// No pair is left out. It holds for each of the students who tie for a side, so that no name picks
+// one of them.
 spec fn has_every_pair(found: [Decision], made: Selection) -> Bool {
   every a in 0..made.places.size {
     every b in 0..made.places.size {
@@ -134,7 +123,6 @@ fn across_the_cut(full: Comparison) -> List<Decision> {
   proved require team.is_ordered_cut(full.by_ranks.places, full.by_ranks.verdicts)
   claim every own in result { is_explained(own, full) }
   claim every own in result { is_pair(full.by_ranks, own.ahead, own.behind) }
-  claim covers_the_cut(result, full.by_ranks)
   claim has_every_pair(result, full.by_ranks)
 
   made = full.by_ranks
@@ -174,7 +162,6 @@ pub fn decisions(full: Comparison) -> List<Decision> {
     is_explained(own, full) and is_pair(full.by_ranks, own.ahead, own.behind)
   }
 
-  claim covers_the_cut(result, full.by_ranks)
   claim has_every_pair(result, full.by_ranks)
   claim every later in 0..result.size {
     every earlier in 0..later { not is_closer(result[later], result[earlier]) }

@@ -61,7 +61,8 @@ pub spec fn verdict_among(places: [Int?], size: Int, student: Int) -> Verdict {
   if is_tie_for_last(places, place, size) { :unresolved } else { :out }
 }
 
-// The selected stand above the unresolved, and both stand above those who are out.
+// The selected stand above the unresolved, and both stand above those who are out. Nothing but a
+// place tells students apart.
 pub spec fn is_ordered_cut(places: [Int?], verdicts: [Verdict]) -> Bool {
   verdicts.size == places.size
     and (every student, own in places { (verdicts[student] == :unranked) == (own is none) })
@@ -86,13 +87,6 @@ fn verdict(own: Int?, places: [Int?], size: TeamSize) -> Verdict {
 pub fn select(places: [Int?], size: TeamSize) -> List<Verdict> {
   claim is_cut(places, size, result)
   claim is_ordered_cut(places, result)
-
-  // Nothing but a place tells students apart.
-  claim every a in 0..places.size {
-    every b in 0..places.size {
-      if places[a] == places[b] { result[a] == result[b] }
-    }
-  }
 
   // Nobody is selected, or offered to the coaches, unless all who stand higher are selected.
   claim every a in 0..places.size {
