@@ -35,25 +35,22 @@ fn report_error(exit_code: u8, message: Str) -> u8 {
 fn read_input(file: cli.FileOrDash) -> List<u8> { io.reader_or_stdin(file.path()).read_all() }
 
 fn main() -> u8 {
-  // The report is about the sheet that was read, and the options that were given. Its findings come
-  // from `review.of`, which checks Python's answers against each other.
+  // The report is about the sheet that was read, with its top marks, and the options that were
+  // given. Its findings come from `review.of`, which checks Python's answers against each other.
   claim before report.write(camp, size, findings, count, reserve_count) {
-    review.is_review_of(findings, camp, size)
-      and (any review.of(reviewed, _, _) returned made { reviewed == camp and made == findings })
-      and (any sheet.parse(_) returned marks { older.is_totaled(marks, camp) })
-      and any cli.read<Options>(_, _, _, _, _) returned options {
-        options.team == size and options.closest == count and options.reserves == reserve_count
-      }
-  }
-
-  // The totals that were tried go by the sheet's top marks, and by --remark.
-  claim before report.write(camp, size, findings, _, _) {
-    any review.of(_, _, trials) returned made {
-      made == findings
+    any review.of(reviewed, _, trials) returned made {
+      reviewed == camp
+        and made == findings
+        and review.is_review_of(findings, camp, size)
         and review.has_tried(findings, camp, size, trials)
-        and (any sheet.parse(_) returned marks { trials?.full_marks == marks.full_marks })
+        and (any sheet.parse(_) returned marks {
+          older.is_totaled(marks, camp) and trials?.full_marks == marks.full_marks
+        })
         and any cli.read<Options>(_, _, _, _, _) returned options {
-          trials?.remark_limit == options.remark
+          options.team == size
+            and options.closest == count
+            and options.reserves == reserve_count
+            and options.remark == trials?.remark_limit
         }
     }
   }
