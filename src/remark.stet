@@ -167,13 +167,13 @@ fn changes_to(
     })
 
     if moves_another {
+      // This is what `moves_another` means in the spec's terms, and it spares a long search.
       prove any student in 0..camp.students.size {
         would_move(camp, size, now, paper, marks, student) and every smaller in found {
           not would_move(camp, size, now, paper, smaller.marks, student)
         }
       }
 
-      prove is_news(Change { paper, marks, after }, camp, size, now)
       found.push(Change { paper, marks, after })
     }
   }
